@@ -1,0 +1,25 @@
+// How one stem's gain changes over time.
+import ./fixed { Gain }
+
+// A straight line from the level at sample `start` to `target` at sample `end`. If the two are the
+// same sample, the gain jumps there.
+pub data Ramp { start: Size, end: Size, target: Gain } where start <= end
+
+pub type Envelope { pub readonly initial: Gain, pub readonly ramps: List<Ramp> }
+  // The ramps are in order, and don't overlap.
+  claim every later in 0..@ramps.size {
+    every earlier in 0..later { @ramps[earlier].end <= @ramps[later].start }
+  }
+
+pub fn Envelope.new(initial: Gain) -> Envelope { Envelope { initial, ramps: [] } }
+
+// Adds a ramp after the others. Returns false, and adds nothing, if it starts before one has ended.
+pub fn Envelope.add(edit self, ramp: Ramp) -> Bool {
+  claim result == (old @ramps).all(earlier => earlier.end <= ramp.start)
+  claim @ramps == if result { old @ramps + [ramp] } else { old @ramps }
+  claim @initial == old @initial
+
+  if @ramps.last() is some(previous) and previous.end > ramp.start { return false }
+  @ramps.push(ramp)
+  true
+}

@@ -1,0 +1,20 @@
+// What goes into a mix, and what comes out.
+import ./envelope { Envelope }
+import ./fixed { Sample }
+
+// A sample times a gain is at most 2^53 either way, so this many always add up within 64 bits.
+pub const max_tracks = 1023
+
+// A stem's samples, and the gain to play them at.
+pub data Track { envelope: Envelope, samples: List<Sample> }
+
+pub data Levels {
+  // The largest magnitude of any sample in the mix. Full scale is 8,388,608.
+  peak: Size = 0,
+  // The number of samples that were too loud, and were held at full scale.
+  clipped: Size = 0,
+  // The position of the first of those.
+  first_clipped: Size? = none,
+}
+
+pub data Mix { samples: List<Sample>, levels: Levels }
