@@ -15,3 +15,18 @@ pub fn envelope_of(initial: Gain, ramps: [(Size, Size, Gain)]) -> Envelope {
 pub fn steady(gain: Gain, take samples: List<Sample>) -> Track {
   Track { envelope: Envelope.new(gain), samples }
 }
+
+// A track to generate. Its positions are small, so that ramps meet each other and the block edges.
+pub data Sketch { initial: Gain, ramps: List<(u8, u8, Gain)>, samples: List<Sample>, repeats: u8 }
+
+pub fn Sketch.track(self) -> Track {
+  var ramps = List<(Size, Size, Gain)>(), end: Size = 0
+  for (gap, length, target) in @ramps {
+    start = end + gap % 4
+    end = start + length % 24
+    ramps.push((start, end, target))
+  }
+
+  samples = List.filled_by(@samples.size * Int(@repeats % 6), i => @samples[i % @samples.size])
+  Track { envelope: envelope_of(@initial, ramps), samples }
+}

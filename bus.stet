@@ -1,0 +1,89 @@
+// Mixes one block. A block takes nothing from the one before it but its position and the levels so
+// far, so it doesn't matter where the blocks are cut.
+import ./envelope { Envelope, Span, end_of_time }
+import ./fixed { Gain, Sample, fraction_bits, max_sample, min_sample, unity }
+import ./track { Levels, max_tracks }
+
+// The exact sums for the samples from `start` on, before any rounding.
+pub type Bus { pub readonly start: Size, pub readonly sums: List<Int>, pub readonly tracks: Size }
+
+pub fn Bus.new(start: Size, end: Size) -> Bus {
+  require start <= end
+
+  Bus { start, sums: List.filled(end - start, 0), tracks: 0 }
+}
+
+// Adds a track's part of this block. There are fewer samples than sums if the track ends first.
+pub fn Bus.add(edit self, envelope: Envelope, samples: [Sample]) {
+  require samples.size <= @sums.size, @tracks < max_tracks
+
+  var done: Size = 0
+  while done < samples.size {
+    at = @start + done
+    span = envelope.span_at(at)
+    stop = min(samples.size, span.end - @start)
+    if span.from == span.to {
+      add_level(edit @sums[done..stop], samples[done..stop], span.from)
+    } else {
+      add_ramp(edit @sums[done..stop], samples[done..stop], span, at)
+    }
+
+    done = stop
+  }
+
+  @tracks += 1
+}
+
+simd fn add_level(edit sums: [Int], samples: [Sample], gain: Gain) {
+  require sums.size == samples.size
+
+  for i, sample in samples { sums[i] += Int(sample) * gain }
+}
+
+// Divides once to find the gain at sample `at`, and then steps along the line. It carries the
+// remainder, so each gain is the one that a division would give, and nothing drifts.
+fn add_ramp(edit sums: [Int], samples: [Sample], span: Span, at: Size) {
+  require sums.size == samples.size, span.start <= at < span.end, at + samples.size <= span.end
+
+  length = span.end - span.start
+  distance = Int(span.to - span.from).abs()
+  direction = if span.to < span.from { -1 } else { 1 }
+  (step, step_remainder) = (distance / length, distance % length)
+  progress = i128(distance) * (at - span.start)
+
+  var moved = Int(progress / length), remainder = Int(progress % length)
+  for i, sample in samples {
+    sums[i] += Int(sample) * (span.from + direction * moved)
+    moved += step
+    remainder += step_remainder
+    if remainder >= length {
+      moved += 1
+      remainder -= length
+    }
+  }
+}
+
+// Rounds and saturates the sums, and adds this block to the levels.
+pub simd fn Bus.finish(self, edit levels: Levels) -> List<Sample> {
+  var samples = List.filled(@sums.size, Sample(0)), peak: i32 = 0, clipped = 0
+  for i, sum in @sums {
+    sample = saturate(round(sum))
+    samples[i] = sample
+    peak = max(peak, max(sample, -sample))
+    clipped += Int(clips(sum))
+  }
+
+  levels.peak = max(levels.peak, Int(peak))
+  levels.clipped += clipped
+  if clipped > 0 and levels.first_clipped is none {
+    levels.first_clipped = @sums.find_where(clips).map(i => Size(@start + i))
+  }
+
+  samples
+}
+
+fn round(sum: Int) -> Int { (sum + unity / 2) >> fraction_bits }
+
+fn saturate(value: Int) -> Sample { Sample(min(max(value, min_sample), max_sample)) }
+
+fn clips(sum: Int) -> Bool { saturate(round(sum)) != round(sum) }
