@@ -1,0 +1,86 @@
+// The raw format of a stem, which a mix is written in too. Every number is little-endian.
+//
+//     bytes 0 to 3    "STEM"
+//     bytes 4 to 7    the samples per second
+//     bytes 8 to 15   the number of samples
+//     the rest        three bytes for each sample, in two's complement
+import ./fixed { Sample }
+
+const magic = "STEM"
+pub const header_size = 16
+pub const sample_size = 3
+
+pub type SampleRate = u32 where it >= 1
+
+// A number of samples. Its limit is what fits in a file whose size is a Size.
+pub type Length = Int where 0 <= it <= ((1 << 56) - header_size) / sample_size
+
+pub data Header { sample_rate: SampleRate, length: Length }
+
+pub data Stem { sample_rate: SampleRate, samples: List<Sample> }
+
+pub type Flaw = not_a_stem | no_sample_rate | wrong_size
+
+Flaw is Shown {
+  fn text(self) -> LogLine {
+    match self {
+      :not_a_stem => "it doesn't begin with a stem's header"
+      :no_sample_rate => "its sample rate is 0"
+      :wrong_size => "its size doesn't match the number of samples in its header"
+    }
+  }
+}
+
+// Where a sample begins in a file, which is also the size of a file that ends just before it.
+pub fn offset_of(position: Length) -> Size { header_size + sample_size * position }
+
+// Reads the header from the first bytes of a file that has `file_size` bytes in all.
+pub fn decode_header(bytes: [u8], file_size: Int) -> Header fails Flaw {
+  if bytes.size < header_size or not bytes.starts_with(magic) { fail :not_a_stem }
+  sample_rate = SampleRate.of(bytes.load_le32(4)) else fail :no_sample_rate
+  length = Length.of(bytes.load_le64(8)) else fail :wrong_size
+
+  // Otherwise a copy that was cut short, or a recording that's still growing, would lose its end.
+  if file_size != offset_of(length) { fail :wrong_size }
+  Header { sample_rate, length }
+}
+
+pub fn encode_header(header: Header) -> List<u8> {
+  var bytes = copy magic.bytes
+  bytes.put_le32(header.sample_rate)
+  bytes.put_le64(u64(header.length))
+  bytes
+}
+
+pub simd fn decode_samples(bytes: [u8]) -> List<Sample> {
+  require bytes.size % sample_size == 0
+
+  List.filled_by(bytes.size / sample_size, i => {
+    at = sample_size * i
+    Sample(i32(bytes[at]) + i32(bytes[at + 1]) * 256 + i32(i8.wrap(bytes[at + 2])) * 65_536)
+  })
+}
+
+pub simd fn encode_samples(samples: [Sample]) -> List<u8> {
+  var bytes = List.filled(sample_size * samples.size, u8(0))
+  for i, sample in samples {
+    at = sample_size * i
+    bytes[at] = u8.wrap(sample)
+    bytes[at + 1] = u8.wrap(sample >> 8)
+    bytes[at + 2] = u8.wrap(sample >> 16)
+  }
+
+  bytes
+}
+
+// Reads the bytes of a whole file.
+pub fn Stem.decode(bytes: [u8]) -> Stem fails Flaw {
+  header = decode_header(bytes, bytes.size)
+  Stem { sample_rate: header.sample_rate, samples: decode_samples(bytes[header_size..]) }
+}
+
+// Returns the bytes of a whole file.
+pub fn Stem.encode(self) -> List<u8> {
+  header = Header { sample_rate: @sample_rate, length: @samples.size }
+  encode_header(header) + encode_samples(@samples)
+}
