@@ -1,0 +1,87 @@
+// Reads a mix sheet. A ramp belongs to the stem above it.
+//
+//     # The music ducks under the voice.
+//     stem host voice.stem gain 1
+//     stem music.stem gain 0.8
+//       ramp 48000..96000 to 0.25
+import ./envelope { Envelope, Ramp }
+import ./fixed { Gain, max_gain, parse_gain, unity }
+import ./track { max_tracks }
+
+// A stem's file name, and its gain over time.
+pub data Entry { name: Text, envelope: Envelope }
+
+pub type Mistake =
+  | unknown_line
+  | bad_gain
+  | bad_position
+  | backward_ramp
+  | overlapping_ramp
+  | ramp_without_stem
+  | repeated_stem
+  | too_many_stems
+
+Mistake is Shown {
+  fn text(self) -> LogLine {
+    match self {
+      :unknown_line => "expected 'stem NAME gain GAIN' or 'ramp START..END to GAIN'"
+      :bad_gain => "a gain has to be a number from 0 to {max_gain / unity}, such as 0.5"
+      :bad_position => "a ramp's start and end have to be whole numbers of samples, up to 2^56"
+      :backward_ramp => "the ramp ends before it starts"
+      :overlapping_ramp => "the ramp starts before the one above it has ended"
+      :ramp_without_stem => "the ramp has no stem above it"
+      :repeated_stem => "the stem is already on the sheet"
+      :too_many_stems => "a mix can have at most {max_tracks} stems"
+    }
+  }
+}
+
+// The first line is number 1.
+pub data BadLine { line: Int, mistake: Mistake }
+
+pub fn parse(text: Str) -> List<Entry> fails BadLine {
+  claim if succeeds { result.size <= max_tracks }
+
+  var entries = List<Entry>()
+
+  // Some editors begin a text file with a byte order mark.
+  for index, line in text.trim_prefix("\u{feff}").lines() {
+    add_line(edit entries, line.trim()) catch mistake { fail BadLine { line: index + 1, mistake } }
+  }
+
+  entries
+}
+
+fn add_line(edit entries: List<Entry>, line: Str) fails Mistake {
+  if line.is_empty() or line.starts_with("#") { return }
+  match line.words().list() {
+    ["stem", _, .., "gain", gain] => {
+      // The name is all that's between the words around it, so it may have spaces.
+      name = line.trim_prefix("stem").trim_suffix(gain).trim_end().trim_suffix("gain").trim()
+      if entries.any(entry => entry.name == name) { fail :repeated_stem }
+      if entries.size >= max_tracks { fail :too_many_stems }
+      entries.push(Entry { name, envelope: Envelope.new(read_gain(gain)) })
+    }
+    ["ramp", range, "to", target] => {
+      ramp = read_ramp(range, target)
+      edit entry = entries.last() else fail :ramp_without_stem
+      if not entry.envelope.add(ramp) { fail :overlapping_ramp }
+    }
+    else => fail :unknown_line
+  }
+}
+
+fn read_ramp(range: Str, target: Str) -> Ramp fails Mistake {
+  (first, last) = range.cut_text("..")
+  end = read_position(last else fail :unknown_line)
+  start = read_position(first)
+  if end < start { fail :backward_ramp }
+  Ramp { start, end, target: read_gain(target) }
+}
+
+fn read_position(word: Str) -> Size fails Mistake {
+  number = word.parse_digits(10) else fail :bad_position
+  Size.of(number) else fail :bad_position
+}
+
+fn read_gain(word: Str) -> Gain fails Mistake { parse_gain(word) else fail :bad_gain }

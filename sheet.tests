@@ -1,0 +1,63 @@
+import ./helpers { envelope_of }
+
+test "each ramp goes to the stem above it" {
+  text = """
+    # The music ducks under the voice.
+    stem voice.stem gain 1
+
+    stem music.stem gain 0.5
+      ramp 100..200 to 0.25
+      ramp 200..200 to 0
+    stem sting.stem gain 0
+      ramp 0..10 to 2
+    """
+
+  music = envelope_of(unity / 2, [(100, 200, unity / 4), (200, 200, 0)])
+  expect parse(text) == [
+    Entry { name: "voice.stem", envelope: envelope_of(unity, []) },
+    Entry { name: "music.stem", envelope: music },
+    Entry { name: "sting.stem", envelope: envelope_of(0, [(0, 10, 2 * unity)]) },
+  ]
+}
+
+test "a name may have spaces, and the sheet's own words" {
+  name = each("host  voice.stem", "take #2", "stem", "gain", "more gain 1", "Zoë.stem")
+  expect parse("stem {name} gain 1").map(entry => entry.name) == [name]
+}
+
+test "a byte order mark, tabs and CR LF make no difference" {
+  expect parse("\u{feff}stem\ta\tgain\t1 \r\n\tramp 1..2 to 0\r\n")
+    == parse("stem a gain 1\nramp 1..2 to 0")
+}
+
+test "a mistake is reported with its line" {
+  (line, mistake) = each(
+    ("stem gain 1", Mistake.unknown_line),
+    ("stem b", Mistake.unknown_line),
+    ("stem b gain 1 # loud", Mistake.unknown_line),
+    ("ramp 30 to 1", Mistake.unknown_line),
+    ("fade 30..40 to 1", Mistake.unknown_line),
+    ("stem b gain -6", Mistake.bad_gain),
+    ("ramp 30..40 to 65", Mistake.bad_gain),
+    ("ramp -1..40 to 1", Mistake.bad_position),
+    ("ramp 30.. to 1", Mistake.bad_position),
+    ("ramp 30..72057594037927937 to 1", Mistake.bad_position),
+    ("ramp 40..30 to 1", Mistake.backward_ramp),
+    ("ramp 19..30 to 1", Mistake.overlapping_ramp),
+    ("ramp 0..5 to 1", Mistake.overlapping_ramp),
+    ("stem a gain 2", Mistake.repeated_stem),
+  )
+
+  expect parse("stem a gain 1\nramp 10..20 to 0\n\n{line}") fails found
+    and found == BadLine { line: 4, mistake }
+}
+
+test "a ramp needs a stem" {
+  expect parse("ramp 1..2 to 0") fails BadLine { line: 1, mistake: :ramp_without_stem }
+}
+
+test "a sheet has as many stems as a sum has room for" {
+  full = List.filled_by(max_tracks, i => "stem {i} gain 1\n").join("")
+  expect parse(full).size == 1023
+  expect parse("{full}stem extra gain 1") fails BadLine { line: 1024, mistake: :too_many_stems }
+}
