@@ -1,5 +1,6 @@
 import ./envelope { Envelope, Ramp }
 import ./fixed { Gain, Sample }
+import ./stem { SampleRate, Stem }
 import ./track { Track }
 
 // Each ramp is a start, an end and a target.
@@ -29,4 +30,8 @@ pub fn Sketch.track(self) -> Track {
 
   samples = List.filled_by(@samples.size * Int(@repeats % 6), i => @samples[i % @samples.size])
   Track { envelope: envelope_of(@initial, ramps), samples }
+}
+
+pub fn stem_file(take samples: List<Sample>, sample_rate: SampleRate = 48_000) -> List<u8> {
+  Stem { sample_rate, samples }.encode()
 }

@@ -1,0 +1,29 @@
+import ./sheet { BadLine }
+import ./stem { Flaw, SampleRate }
+
+// Why a mix was refused.
+pub type Problem =
+  | bad_sheet(BadLine)
+  | no_stems
+  | bad_stem(BadStem)
+  | different_rate(DifferentRate)
+  | not_a_file(Text)
+  | changed(Text)
+
+pub data BadStem { name: Text, flaw: Flaw }
+
+// `expected` is the rate of the first stem on the sheet.
+pub data DifferentRate { name: Text, sample_rate: SampleRate, expected: SampleRate }
+
+Problem is Shown {
+  fn text(self) -> LogLine {
+    match self {
+      :bad_sheet(bad) => "line {bad.line} of the mix sheet: {bad.mistake}"
+      :no_stems => "the mix sheet names no stems"
+      :bad_stem(bad) => "can't use {bad.name}: {bad.flaw}"
+      :different_rate(odd) => "can't use {odd.name}: it's at {odd.sample_rate} Hz, and the first stem is at {odd.expected} Hz"
+      :not_a_file(name) => "can't use {name}: it isn't a regular file"
+      :changed(name) => "the stem {name} changed while it was being mixed"
+    }
+  }
+}

@@ -1,0 +1,79 @@
+// A mix sheet and the stems that it names, in a folder that the caller has granted.
+import grants { Readable }
+import io
+import ./envelope { Envelope }
+import ./fixed { Sample }
+import ./problem { BadStem, DifferentRate, Problem }
+import ./sheet
+import ./stem { Header, Length }
+import ./track { max_tracks }
+
+// A stem on the disk. `stat` is from before anything was read from it.
+pub data Source { name: Text, envelope: Envelope, header: Header, stat: io.Stat }
+
+pub type Session { pub readonly sources: List<Source> } where 1 <= sources.size <= max_tracks
+
+// Reads the sheet and each stem's header, and checks that they can be mixed. It reads no samples.
+pub fn Session.open(folder: Readable, sheet_name: Str) -> Session fails Problem | io.Error {
+  _ = stat_file(folder, sheet_name)
+  text = folder.read_text(sheet_name)
+  entries = sheet.parse(text) catch bad { fail Problem.bad_sheet(bad) }
+  sources = entries.map(entry => open_source(folder, entry))
+  expected = sources.first()?.header.sample_rate else fail Problem.no_stems
+
+  // Nothing is resampled, so a stem at another rate would play at the wrong pitch.
+  if sources.first_where(source => source.header.sample_rate != expected) is some(odd) {
+    sample_rate = odd.header.sample_rate
+    fail Problem.different_rate(DifferentRate { name: odd.name, sample_rate, expected })
+  }
+
+  Session { sources }
+}
+
+fn open_source(folder: Readable, entry: sheet.Entry) -> Source fails Problem | io.Error {
+  stat = stat_file(folder, entry.name)
+  bytes = folder.read_bytes_at(entry.name, 0, stem.header_size)
+  header = stem.decode_header(bytes, stat.size) catch flaw {
+    fail Problem.bad_stem(BadStem { name: entry.name, flaw })
+  }
+
+  Source { name: entry.name, envelope: entry.envelope, header, stat }
+}
+
+// A pipe could hold up the render forever. A link is refused too, since a grant only shows the
+// link's own details, and a change to the file behind it would go unnoticed.
+fn stat_file(folder: Readable, name: Str) -> io.Stat fails Problem | io.Error {
+  stat = folder.stat(name) else fail io.Error { path: name, reason: :missing }
+  if stat.kind != :file { fail Problem.not_a_file(name) }
+  stat
+}
+
+// The header of the mix.
+pub fn Session.header(self) -> Header {
+  claim every source in @sources { source.header.length <= result.length }
+  claim any source in @sources { source.header.length == result.length }
+
+  var length: Length = 0
+  for source in @sources { length = max(length, source.header.length) }
+  Header { sample_rate: @sources[0].header.sample_rate, length }
+}
+
+// Reads the samples from `start` up to `end`, or to the stem's own end if that comes first.
+pub fn Source.read(self, folder: Readable, start: Length, end: Length) -> List<Sample>
+    fails Problem | io.Error {
+  require start <= end
+
+  count = min(end, @header.length) - start
+  if count <= 0 { return [] }
+  size = count * stem.sample_size
+  bytes = folder.read_bytes_at(@name, stem.offset_of(start), size)
+  if bytes.size != size { fail Problem.changed(@name) }
+  stem.decode_samples(bytes)
+}
+
+// Each read opens its stem by name, so one that was exported again midway would be spliced in.
+pub fn Session.check_unchanged(self, folder: Readable) fails Problem | io.Error {
+  for source in @sources {
+    if folder.stat(source.name) != source.stat { fail Problem.changed(source.name) }
+  }
+}

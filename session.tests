@@ -1,0 +1,69 @@
+import grants
+import system { Disk, FakeDisk, Fs }
+import unix { FileControl, FileInfo }
+import ./helpers { stem_file }
+
+with Fs, Disk, FileInfo, FileControl = FakeDisk.new()
+
+fn open_with(sheet_text: Str) -> Session {
+  Fs.write_file("mix.sheet", sheet_text)
+  Fs.write_file("short.stem", stem_file([1, 2]))
+  Fs.write_file("takes/long.stem", stem_file([3, 4, 5, 6, 7]))
+  Session.open(grants.fake_folder().readable, "mix.sheet")
+}
+
+fn refusal(sheet_text: Str) -> Text {
+  _ = open_with(sheet_text) catch e { return "{e}" }
+  "not refused"
+}
+
+test "a mix has the stems' rate, and the length of the longest one on the sheet" {
+  both = open_with("stem short.stem gain 1\nstem takes/long.stem gain 0")
+  expect both.header() == Header { sample_rate: 48_000, length: 5 }
+  expect open_with("stem short.stem gain 1").header().length == 2
+}
+
+test "a read stops at the stem's end" {
+  source = open_with("stem takes/long.stem gain 1").sources[0]
+  folder = grants.fake_folder()
+  expect source.read(folder.readable, 1, 3) == [4, 5]
+  expect source.read(folder.readable, 3, 9) == [6, 7]
+  expect source.read(folder.readable, 9, 12).is_empty()
+}
+
+test "a refusal says what to mend" {
+  Fs.write_file("slow.stem", stem_file([1], 44_100))
+  Fs.write_file("cut.stem", stem_file([1, 2])[..20])
+  (sheet_text, message) = each(
+    ("# to do", "the mix sheet names no stems"),
+    ("\nramp 1..2 to 0", "line 2 of the mix sheet: the ramp has no stem above it"),
+    ("stem gone.stem gain 1", `"gone.stem": no such file or folder`),
+    ("stem takes gain 1", "can't use takes: it isn't a regular file"),
+    ("stem mix.sheet gain 1", "can't use mix.sheet: it doesn't begin with a stem's header"),
+    (
+      "stem cut.stem gain 1",
+      "can't use cut.stem: its size doesn't match the number of samples in its header",
+    ),
+    (
+      "stem short.stem gain 1\nstem slow.stem gain 1",
+      "can't use slow.stem: it's at 44100 Hz, and the first stem is at 48000 Hz",
+    ),
+  )
+
+  expect refusal(sheet_text) == message
+}
+
+test "a sheet can't name a file outside the folder" {
+  Fs.write_file("/secret.stem", stem_file([1]))
+  name = each("../secret.stem", "/secret.stem", "takes/../../secret.stem")
+  expect open_with("stem {name} gain 1") fails io.Error { reason: :invalid, .. }
+}
+
+test "a stem that changes after it was opened is noticed" {
+  session = open_with("stem short.stem gain 1")
+  folder = grants.fake_folder()
+  expect session.check_unchanged(folder.readable) succeeds
+  Fs.write_file("short.stem", stem_file([9]))
+  expect session.sources[0].read(folder.readable, 0, 2) fails Problem.changed("short.stem")
+  expect session.check_unchanged(folder.readable) fails Problem.changed("short.stem")
+}
