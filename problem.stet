@@ -9,11 +9,15 @@ pub type Problem =
   | different_rate(DifferentRate)
   | not_a_file(Text)
   | changed(Text)
+  | over_cap(OverCap)
 
 pub data BadStem { name: Text, flaw: Flaw }
 
 // `expected` is the rate of the first stem on the sheet.
 pub data DifferentRate { name: Text, sample_rate: SampleRate, expected: SampleRate }
+
+// Both sizes are of the whole file, with its header.
+pub data OverCap { needed_bytes: Size, max_bytes: Size }
 
 Problem is Shown {
   fn text(self) -> LogLine {
@@ -24,6 +28,7 @@ Problem is Shown {
       :different_rate(odd) => "can't use {odd.name}: it's at {odd.sample_rate} Hz, and the first stem is at {odd.expected} Hz"
       :not_a_file(name) => "can't use {name}: it isn't a regular file"
       :changed(name) => "the stem {name} changed while it was being mixed"
+      :over_cap(over) => "the mix needs {over.needed_bytes} bytes, and its cap is {over.max_bytes}"
     }
   }
 }

@@ -1,0 +1,87 @@
+import system { Disk, FakeDisk, Fs }
+import unix { FileControl, FileInfo }
+import ./fixed { max_sample, min_sample, unity }
+import ./helpers { Sketch, stem_file }
+import ./plain
+
+with Fs, Disk, FileInfo, FileControl = FakeDisk.new()
+
+fn render_to(name: Str, max_bytes: Size = 1_000_000, block_size: BlockSize = 4) -> Report {
+  folder = grants.fake_folder()
+  render(folder.readable, Output.new(grants.fake_folder(), name, max_bytes), block_size: block_size)
+}
+
+fn write_episode() {
+  Fs.write_file("voice.stem", stem_file([100, -100, 5_000_000, -5_000_000]))
+  Fs.write_file("music.stem", stem_file(List.filled(7, Sample(4000))))
+  Fs.write_file("mix.sheet", "stem voice.stem gain 2\nstem music.stem gain 1\nramp 1..5 to 0.5")
+}
+
+fn episode_mix() -> List<u8> {
+  stem_file([4200, 3800, max_sample, min_sample, 2500, 2000, 2000])
+}
+
+test "an episode is mixed and reported, in blocks of any size" {
+  write_episode()
+  report = render_to("out.stem", block_size: each(1, 2, 3, 6, 7, 8, 1 << 56))
+  expect Fs.files.get("out.stem") == episode_mix()
+  expect Fs.files.size == 4
+  levels = Levels { peak: 8_388_608, clipped: 2, first_clipped: 2 }
+  expect report == Report { sample_rate: 48_000, length: 7, levels }
+}
+
+test "empty stems make an empty mix, from a sheet of any name" {
+  Fs.write_file("empty.stem", stem_file([], 8000))
+  Fs.write_file("other.txt", "stem empty.stem gain 1")
+  output = Output.new(grants.fake_folder(), "out.stem", 16)
+  report = render(grants.fake_folder().readable, output, "other.txt")
+  expect report == Report { sample_rate: 8000, length: 0, levels: Levels {} }
+  expect Fs.files.get("out.stem") == stem_file([], 8000)
+}
+
+test "a mix that's over the cap is refused before anything is written" {
+  write_episode()
+  max_bytes = each(0, 16, 36)
+  expect render_to("out.stem", max_bytes) fails Problem.over_cap(over)
+    and over == OverCap { needed_bytes: 37, max_bytes }
+
+  expect Disk.changes_tried == 0 and Fs.files.size == 3
+}
+
+test "a mix may fill its cap, and replace an older one that was larger" {
+  write_episode()
+  Fs.write_file("out.stem", List.filled(500, u8(1)))
+  _ = render_to("out.stem", 37)
+  expect Fs.files.get("out.stem") == episode_mix()
+}
+
+test "a lower limit on the grant itself still holds, and keeps the old mix" {
+  write_episode()
+  Fs.write_file("out.stem", "old")
+  output = Output.new(grants.fake_folder().with_max_file_size(36), "out.stem", 1000)
+  expect render(grants.fake_folder().readable, output) fails io.Error { reason: :too_large, .. }
+  expect Fs.files.get("out.stem") == copy "old".bytes and Fs.files.size == 4
+}
+
+// Nine places are enough to tell each Gain from the next.
+fn decimal(gain: Int) -> Text {
+  "{gain / unity}.{(gain % unity * 1_000_000_000 / unity).zero_pad(9)}"
+}
+
+test "the file holds what the plain loop gives" (first: Sketch, others: List<Sketch>, size: u8) {
+  tracks = [first.track()] + others.first_items(4).map(sketch => sketch.track())
+  var text = ""
+  for index, each_track in tracks {
+    Fs.write_file("{index}.stem", stem_file(each_track.samples))
+    text.add("stem {index}.stem gain {decimal(each_track.envelope.initial)}\n")
+    for ramp in each_track.envelope.ramps {
+      text.add("ramp {ramp.start}..{ramp.end} to {decimal(ramp.target)}\n")
+    }
+  }
+
+  Fs.write_file("mix.sheet", text)
+  report = render_to("out.stem", block_size: Int(size % 20) + 1)
+  expected = plain.mix(tracks)
+  expect Fs.files.get("out.stem") == stem_file(expected.samples)
+  expect report.levels == expected.levels and report.length == expected.samples.size
+}
