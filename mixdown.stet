@@ -57,6 +57,10 @@ pub fn render(
     fail Problem.over_cap(OverCap { needed_bytes, max_bytes: output.max_bytes })
   }
 
+  if output.folder.readable.stat(output.name) is some(existing) and session.has_file(existing) {
+    fail Problem.output_is_input(output.name)
+  }
+
   var levels = Levels {}
   output.folder.save_with(output.name, write => {
     write(stem.encode_header(header))

@@ -1,4 +1,6 @@
+import sim
 import system { Disk, FakeDisk, Fs }
+import tasks
 import unix { FileControl, FileInfo }
 import ./fixed { max_sample, min_sample, unity }
 import ./helpers { Sketch, stem_file }
@@ -84,4 +86,58 @@ test "the file holds what the plain loop gives" (first: Sketch, others: List<Ske
   expected = plain.mix(tracks)
   expect Fs.files.get("out.stem") == stem_file(expected.samples)
   expect report.levels == expected.levels and report.length == expected.samples.size
+}
+
+test "the mix never replaces a stem or the sheet" {
+  write_episode()
+  name = each("voice.stem", "music.stem", "mix.sheet")
+  expect render_to(name) fails Problem.output_is_input(refused) and refused == name
+  expect Disk.changes_tried == 0
+}
+
+fn has_old_mix() -> Bool { Fs.files.get("out.stem") == copy "old".bytes }
+
+fn has_new_mix() -> Bool { Fs.files.get("out.stem") == episode_mix() }
+
+fn try_render(block_size: BlockSize) -> Bool {
+  _ = render_to("out.stem", block_size: block_size) catch _ { return false }
+  true
+}
+
+test "whatever fails, the output is the old mix or all of the new one" {
+  write_episode()
+  Fs.write_file("out.stem", "old")
+  is_saved = always(
+    () => has_old_mix() or has_new_mix(),
+    () => {
+      succeeded = simulate(() => sim.with_crashes(() => try_render(3)))
+      Disk.restart(Sim.below(9))
+      succeeded
+    },
+  )
+
+  expect has_new_mix() or not is_saved
+}
+
+test "renders of one file at the same time leave a whole mix" {
+  write_episode()
+  results = simulate(only: [], () => tasks.map_index(3, i => try_render(i + 1)))
+  expect results == [true, true, true] and has_new_mix() and Fs.files.size == 4
+}
+
+// Exports the music again, at the same length, once the render has read a few blocks.
+fn replace_music_midway() {
+  while Disk.read_at_yielding.calls.size < 20 and tasks.yield_now() {}
+  grants.fake_folder().save("music.stem", stem_file(List.filled(400, Sample(-1))))
+}
+
+test "a stem that's replaced during the render isn't spliced in" {
+  write_episode()
+  Fs.write_file("music.stem", stem_file(List.filled(400, Sample(1))))
+  Fs.write_file("out.stem", "old")
+  expect tasks.all(() => render_to("out.stem"), () => replace_music_midway()) fails Problem.changed(
+    "music.stem"
+  )
+
+  expect has_old_mix() and Fs.files.size == 4
 }

@@ -10,6 +10,7 @@ pub type Problem =
   | not_a_file(Text)
   | changed(Text)
   | over_cap(OverCap)
+  | output_is_input(Text)
 
 pub data BadStem { name: Text, flaw: Flaw }
 
@@ -29,6 +30,7 @@ Problem is Shown {
       :not_a_file(name) => "can't use {name}: it isn't a regular file"
       :changed(name) => "the stem {name} changed while it was being mixed"
       :over_cap(over) => "the mix needs {over.needed_bytes} bytes, and its cap is {over.max_bytes}"
+      :output_is_input(name) => "the output {name} is the mix sheet or one of its stems"
     }
   }
 }

@@ -11,11 +11,12 @@ import ./track { max_tracks }
 // A stem on the disk. `stat` is from before anything was read from it.
 pub data Source { name: Text, envelope: Envelope, header: Header, stat: io.Stat }
 
-pub type Session { pub readonly sources: List<Source> } where 1 <= sources.size <= max_tracks
+pub type Session { sheet_stat: io.Stat, pub readonly sources: List<Source> }
+  where 1 <= sources.size <= max_tracks
 
 // Reads the sheet and each stem's header, and checks that they can be mixed. It reads no samples.
 pub fn Session.open(folder: Readable, sheet_name: Str) -> Session fails Problem | io.Error {
-  _ = stat_file(folder, sheet_name)
+  sheet_stat = stat_file(folder, sheet_name)
   text = folder.read_text(sheet_name)
   entries = sheet.parse(text) catch bad { fail Problem.bad_sheet(bad) }
   sources = entries.map(entry => open_source(folder, entry))
@@ -27,7 +28,7 @@ pub fn Session.open(folder: Readable, sheet_name: Str) -> Session fails Problem 
     fail Problem.different_rate(DifferentRate { name: odd.name, sample_rate, expected })
   }
 
-  Session { sources }
+  Session { sheet_stat, sources }
 }
 
 fn open_source(folder: Readable, entry: sheet.Entry) -> Source fails Problem | io.Error {
@@ -56,6 +57,11 @@ pub fn Session.header(self) -> Header {
   var length: Length = 0
   for source in @sources { length = max(length, source.header.length) }
   Header { sample_rate: @sources[0].header.sample_rate, length }
+}
+
+// Whether a file is the sheet or one of its stems, under any name.
+pub fn Session.has_file(self, stat: io.Stat) -> Bool {
+  @sheet_stat.is_same_file(stat) or @sources.any(source => source.stat.is_same_file(stat))
 }
 
 // Reads the samples from `start` up to `end`, or to the stem's own end if that comes first.
