@@ -1,6 +1,6 @@
 // What goes into a mix, and what comes out.
 import ./envelope { Envelope }
-import ./fixed { Sample }
+import ./fixed { Sample, min_sample }
 
 // A sample times a gain is at most 2^53 either way, so this many always add up within 64 bits.
 pub const max_tracks = 1023
@@ -15,6 +15,12 @@ pub data Levels {
   clipped: Size = 0,
   // The position of the first of those.
   first_clipped: Size? = none,
+}
+
+// The peak in decibels, where full scale is 0, or none if the mix is silent. It's for display, and
+// no sample depends on it.
+pub fn Levels.peak_dbfs(self) -> F64? {
+  if @peak == 0 { none } else { 20.0 * (F64(@peak) / F64(-min_sample)).log10() }
 }
 
 pub data Mix { samples: List<Sample>, levels: Levels }
