@@ -27,12 +27,42 @@ pub fn Envelope.add(edit self, ramp: Ramp) -> Bool {
   true
 }
 
+// The gain at a sample, as the claims define it.
+pub spec fn Envelope.gain_at(self, at: Int) -> Int {
+  finished = @ramps.find_where(ramp => at < ramp.end) else @ramps.size
+  level = @level_after(finished)
+  if finished == @ramps.size or at < @ramps[finished].start { return level }
+  ramp = @ramps[finished]
+  on_line(level, ramp.target, at - ramp.start, ramp.end - ramp.start)
+}
+
+// The gain once the first `count` ramps have ended.
+pub spec fn Envelope.level_after(self, count: Int) -> Int {
+  if 1 <= count <= @ramps.size { @ramps[count - 1].target } else { @initial }
+}
+
+// The point that's `elapsed` samples along a line, rounded toward `from`.
+pub spec fn on_line(from: Int, to: Int, elapsed: Int, length: Int) -> Int {
+  claim if 0 <= elapsed <= length { min(from, to) <= result <= max(from, to) }
+
+  if length <= 0 { return from }
+  if from <= to {
+    from + (to - from) * elapsed / length
+  } else {
+    from - (from - to) * elapsed / length
+  }
+}
+
 // A part of an envelope that's one straight line. It's level if `from` and `to` are the same.
 pub data Span { start: Size, end: Size, from: Gain, to: Gain }
+
+pub spec fn Span.gain_at(self, at: Int) -> Int { on_line(@from, @to, at - @start, @end - @start) }
 
 // Returns the span that sample `at` is in. A level one is given from `at` on.
 pub fn Envelope.span_at(self, at: Size) -> Span {
   require at < end_of_time
+  claim result.start <= at < result.end
+  claim every position in at..result.end { @gain_at(position) == result.gain_at(position) }
 
   finished = @ramps.partition_point(ramp => ramp.end <= at)
   level = if finished == 0 { @initial } else { @ramps[finished - 1].target }

@@ -1,6 +1,6 @@
 // The definition of a mix: one sample at a time, with no thought for speed. Only tests and proofs
 // use it. It shares no arithmetic with the real renderer, so that one slip can't change both.
-import ./envelope { Envelope, Ramp }
+import ./envelope { Envelope, Ramp, on_line }
 import ./fixed { Gain, Sample, max_sample, min_sample, unity }
 import ./track { Levels, Mix, Track, max_tracks }
 
@@ -41,8 +41,14 @@ pub fn unclipped_at(tracks: [Track], at: Size) -> Int {
 }
 
 pub fn gain_at(envelope: Envelope, at: Size) -> Gain {
+  claim result == envelope.gain_at(at)
+  claim never panics
+
   var level = envelope.initial
-  for ramp in envelope.ramps {
+  for index, ramp in envelope.ramps {
+    invariant level == envelope.level_after(index)
+    invariant every earlier in 0..index { envelope.ramps[earlier].end <= at }
+
     if at < ramp.start { break }
     if at < ramp.end { return along(ramp, level, at) }
     level = ramp.target
@@ -54,6 +60,8 @@ pub fn gain_at(envelope: Envelope, at: Size) -> Gain {
 // The point on a ramp's straight line, rounded toward the level that it left.
 fn along(ramp: Ramp, from: Gain, at: Size) -> Gain {
   require ramp.start <= at < ramp.end
+  claim result == on_line(from, ramp.target, at - ramp.start, ramp.end - ramp.start)
+  claim never panics
 
   Gain(from + i128(ramp.target - from) * (at - ramp.start) / (ramp.end - ramp.start))
 }

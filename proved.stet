@@ -1,5 +1,6 @@
 // The laws of block rendering. This file has no "pub module" line, so users can't import it.
 import ./bus { Bus }
+import ./envelope { Envelope }
 import ./fixed { Sample }
 import ./plain
 import ./track { Levels, Mix, Track, max_tracks }
@@ -25,4 +26,19 @@ pub fn mix_in_blocks(tracks: [Track], block_size: Size) -> Mix {
   }
 
   Mix { samples, levels }
+}
+
+// A ramp is at the old level at its start, and stays between that and its target until its end.
+// The target then holds until the next ramp starts.
+pub proof fn ramp_keeps_its_course(envelope: Envelope, index: Size, at: Size) {
+  require index < envelope.ramps.size
+
+  spec ramp = envelope.ramps[index]
+  spec from = if index == 0 { envelope.initial } else { envelope.ramps[index - 1].target }
+  spec gain = plain.gain_at(envelope, at)
+  spec is_before_next = index + 1 == envelope.ramps.size or at < envelope.ramps[index + 1].start
+
+  claim if at == ramp.start and at < ramp.end { gain == from }
+  claim if ramp.start <= at < ramp.end { min(from, ramp.target) <= gain <= max(from, ramp.target) }
+  claim if ramp.end <= at and is_before_next { gain == ramp.target }
 }

@@ -54,9 +54,8 @@ pub fn Session.header(self) -> Header {
   claim every source in @sources { source.header.length <= result.length }
   claim any source in @sources { source.header.length == result.length }
 
-  var length: Length = 0
-  for source in @sources { length = max(length, source.header.length) }
-  Header { sample_rate: @sources[0].header.sample_rate, length }
+  longest = @sources.max_by(source => source.header.length) else panic("a session has a stem")
+  longest.header
 }
 
 // Whether a file is the sheet or one of its stems, under any name.
