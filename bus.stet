@@ -1,14 +1,24 @@
 // Mixes one block. A block takes nothing from the one before it but its position and the levels so
 // far, so it doesn't matter where the blocks are cut.
 import ./envelope { Envelope, Span, end_of_time }
-import ./fixed { Gain, Sample, fraction_bits, max_sample, min_sample, unity }
+import ./fixed { Gain, Sample, fraction_bits, max_product, max_sample, min_sample, unity }
 import ./track { Levels, max_tracks }
 
 // The exact sums for the samples from `start` on, before any rounding.
 pub type Bus { pub readonly start: Size, pub readonly sums: List<Int>, pub readonly tracks: Size }
+  claim @start + @sums.size <= end_of_time and @tracks <= max_tracks
+  claim all_within(@sums, @tracks * max_product)
+
+spec fn all_within(sums: [Int], limit: Int) -> Bool {
+  every i in 0..sums.size { -limit <= sums[i] <= limit }
+}
+
+// A sum that's within this has room for one more track.
+const headroom = (max_tracks - 1) * max_product
 
 pub fn Bus.new(start: Size, end: Size) -> Bus {
   require start <= end
+  claim result.start == start and result.tracks == 0 and result.sums.size == end - start
 
   Bus { start, sums: List.filled(end - start, 0), tracks: 0 }
 }
@@ -16,9 +26,25 @@ pub fn Bus.new(start: Size, end: Size) -> Bus {
 // Adds a track's part of this block. There are fewer samples than sums if the track ends first.
 pub fn Bus.add(edit self, envelope: Envelope, samples: [Sample]) {
   require samples.size <= @sums.size, @tracks < max_tracks
+  claim never panics
+  claim terminates
+  claim @start == old @start and @tracks == old @tracks + 1 and @sums.size == old @sums.size
+  claim every i in 0..@sums.size {
+    @sums[i]
+      == (old @sums)[i]
+        + if i < samples.size { samples[i] * envelope.gain_at(@start + i) } else { 0 }
+  }
 
   var done: Size = 0
   while done < samples.size {
+    invariant done <= samples.size and @sums.size == old @sums.size
+    invariant every i in 0..done {
+      @sums[i] == (old @sums)[i] + samples[i] * envelope.gain_at(@start + i)
+    }
+
+    invariant every i in done..@sums.size { @sums[i] == (old @sums)[i] }
+    decreases samples.size - done
+
     at = @start + done
     span = envelope.span_at(at)
     stop = min(samples.size, span.end - @start)
@@ -36,6 +62,9 @@ pub fn Bus.add(edit self, envelope: Envelope, samples: [Sample]) {
 
 simd fn add_level(edit sums: [Int], samples: [Sample], gain: Gain) {
   require sums.size == samples.size
+  proved require all_within(sums, headroom)
+  claim never panics
+  claim every i in 0..sums.size { sums[i] == (old sums)[i] + samples[i] * gain }
 
   for i, sample in samples { sums[i] += Int(sample) * gain }
 }
@@ -44,6 +73,9 @@ simd fn add_level(edit sums: [Int], samples: [Sample], gain: Gain) {
 // remainder, so each gain is the one that a division would give, and nothing drifts.
 fn add_ramp(edit sums: [Int], samples: [Sample], span: Span, at: Size) {
   require sums.size == samples.size, span.start <= at < span.end, at + samples.size <= span.end
+  proved require all_within(sums, headroom)
+  claim never panics
+  claim every i in 0..sums.size { sums[i] == (old sums)[i] + samples[i] * span.gain_at(at + i) }
 
   length = span.end - span.start
   distance = Int(span.to - span.from).abs()
@@ -53,6 +85,14 @@ fn add_ramp(edit sums: [Int], samples: [Sample], span: Span, at: Size) {
 
   var moved = Int(progress / length), remainder = Int(progress % length)
   for i, sample in samples {
+    invariant 0 <= remainder < length
+      and moved * length + remainder == distance * (at + i - span.start)
+    invariant 0 <= moved <= distance
+    invariant every k in 0..i { sums[k] == (old sums)[k] + samples[k] * span.gain_at(at + k) }
+    invariant every k in i..sums.size { sums[k] == (old sums)[k] }
+
+    proof division_is_unique(distance * (at + i - span.start), length, moved, remainder)
+    prove span.from + direction * moved == span.gain_at(at + i)
     sums[i] += Int(sample) * (span.from + direction * moved)
     moved += step
     remainder += step_remainder

@@ -1,5 +1,5 @@
 // How one stem's gain changes over time.
-import ./fixed { Gain }
+import ./fixed { Gain, max_gain }
 
 // The largest Size. Every sample comes before it.
 pub const end_of_time = 1 << 56
@@ -29,6 +29,8 @@ pub fn Envelope.add(edit self, ramp: Ramp) -> Bool {
 
 // The gain at a sample, as the claims define it.
 pub spec fn Envelope.gain_at(self, at: Int) -> Int {
+  claim 0 <= result <= max_gain
+
   finished = @ramps.find_where(ramp => at < ramp.end) else @ramps.size
   level = @level_after(finished)
   if finished == @ramps.size or at < @ramps[finished].start { return level }

@@ -15,6 +15,9 @@ pub const max_gain = 64 * unity
 // A factor from 0 to 64 (about +36 dB), in steps of 1 / unity.
 pub type Gain = i32 where 0 <= it <= max_gain
 
+// The most that a sample times a gain can be, either way.
+pub const max_product = -min_sample * max_gain
+
 // Reads a decimal factor such as "0.5" or ".5", and rounds it to the nearest Gain. Returns none if
 // it isn't one, or is too large.
 pub fn parse_gain(text: Str) -> Gain? {
