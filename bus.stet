@@ -19,6 +19,7 @@ const headroom = (max_tracks - 1) * max_product
 pub fn Bus.new(start: Size, end: Size) -> Bus {
   require start <= end
   claim result.start == start and result.tracks == 0 and result.sums.size == end - start
+  claim every i in 0..result.sums.size { result.sums[i] == 0 }
 
   Bus { start, sums: List.filled(end - start, 0), tracks: 0 }
 }
@@ -105,8 +106,16 @@ fn add_ramp(edit sums: [Int], samples: [Sample], span: Span, at: Size) {
 
 // Rounds and saturates the sums, and adds this block to the levels.
 pub simd fn Bus.finish(self, edit levels: Levels) -> List<Sample> {
+  require levels.clipped <= @start
+  claim never panics
+  claim result.size == @sums.size and every i in 0..result.size { result[i] == sample_of(@sums[i]) }
+  claim is_metered(old levels, @start, @sums, levels)
+
   var samples = List.filled(@sums.size, Sample(0)), peak: i32 = 0, clipped = 0
   for i, sum in @sums {
+    invariant every k in 0..i { samples[k] == sample_of(@sums[k]) }
+    invariant peak == peak_of(@sums[..i]) and clipped == @sums[..i].count(each => is_clipped(each))
+
     sample = saturate(round(sum))
     samples[i] = sample
     peak = max(peak, max(sample, -sample))
@@ -127,3 +136,29 @@ fn round(sum: Int) -> Int { (sum + unity / 2) >> fraction_bits }
 fn saturate(value: Int) -> Sample { Sample(min(max(value, min_sample), max_sample)) }
 
 fn clips(sum: Int) -> Bool { saturate(round(sum)) != round(sum) }
+
+// The claims above are written in these terms.
+
+pub spec fn rounded(sum: Int) -> Int { (sum + unity / 2).floor_div(unity) }
+
+pub spec fn is_clipped(sum: Int) -> Bool { rounded(sum) < min_sample or rounded(sum) > max_sample }
+
+pub spec fn sample_of(sum: Int) -> Int {
+  if not is_clipped(sum) { rounded(sum) } else if sum < 0 { min_sample } else { max_sample }
+}
+
+pub spec fn peak_of(sums: [Int]) -> Int {
+  last = sums.last() else return 0
+  max(peak_of(sums[..sums.size - 1]), sample_of(last).abs())
+}
+
+// Whether `after` is `before` with these sums added, where the first of them is sample `start`.
+pub spec fn is_metered(before: Levels, start: Int, sums: [Int], after: Levels) -> Bool {
+  after.peak == max(before.peak, peak_of(sums))
+    and after.clipped == before.clipped + sums.count(each => is_clipped(each))
+    and if before.first_clipped is none and sums.find_where(each => is_clipped(each)) is some(i) {
+      after.first_clipped is some(first) and first == start + i
+    } else {
+      after.first_clipped == before.first_clipped
+    }
+}

@@ -2,7 +2,7 @@
 // use it. It shares no arithmetic with the real renderer, so that one slip can't change both.
 import ./envelope { Envelope, Ramp, on_line }
 import ./fixed { Gain, Sample, max_sample, min_sample, unity }
-import ./track { Levels, Mix, Track, max_tracks }
+import ./track { Levels, Mix, Track, max_tracks, sum_at }
 
 pub fn mix(tracks: [Track]) -> Mix {
   require tracks.size <= max_tracks
@@ -31,9 +31,13 @@ pub fn longest(tracks: [Track]) -> Size {
 // The exact sum of the tracks, rounded once to the nearest whole sample. A half rounds up.
 pub fn unclipped_at(tracks: [Track], at: Size) -> Int {
   require tracks.size <= max_tracks
+  claim result == (sum_at(tracks, at) + unity / 2).floor_div(unity)
+  claim never panics
 
   var sum = 0
-  for track in tracks {
+  for index, track in tracks {
+    invariant sum == sum_at(tracks[..index], at)
+
     if at < track.samples.size { sum += Int(track.samples[at]) * gain_at(track.envelope, at) }
   }
 
