@@ -3,6 +3,8 @@
 
 pub module
 
+must only panic explicitly
+
 import grants { Readable, Writable }
 import io
 import ./bus { Bus }
@@ -50,6 +52,19 @@ pub fn render(
   sheet_name: Str = "mix.sheet",
   block_size: BlockSize = 65_536,
 ) -> Report fails Problem | io.Error uses files {
+  // The only change to any file is one save of the output, and only of a mix that fits its cap.
+  claim never uses files except [files.read, Writable.save_with]
+  claim Writable.save_with.calls.size <= 1
+  claim before Writable.save_with(_, name, _) {
+    name == output.name
+      and any Session.open(_, _) returned opened { fits(opened, output.max_bytes) }
+  }
+
+  claim if succeeds { Writable.save_with returned _ }
+  claim if succeeds {
+    any Session.open(_, _) returned opened { result.length == opened.header().length }
+  }
+
   session = Session.open(stems, sheet_name)
   header = session.header()
   needed_bytes = stem.offset_of(header.length)
@@ -75,4 +90,9 @@ pub fn render(
   })
 
   Report { sample_rate: header.sample_rate, length: header.length, levels }
+}
+
+// Whether a file that's as long as any of the stems is within the cap.
+spec fn fits(opened: Session, max_bytes: Int) -> Bool {
+  every source in opened.sources { 16 + 3 * source.header.length <= max_bytes }
 }

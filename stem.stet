@@ -52,8 +52,19 @@ pub fn encode_header(header: Header) -> List<u8> {
   bytes
 }
 
+// The value of the sample at an index, as the format defines it.
+spec fn stored(bytes: [u8], index: Int) -> Int {
+  require 0 <= index, 3 * index + 3 <= bytes.size
+
+  unsigned =
+    Int(bytes[3 * index]) + 256 * Int(bytes[3 * index + 1]) + 65_536 * Int(bytes[3 * index + 2])
+  if unsigned < 1 << 23 { unsigned } else { unsigned - (1 << 24) }
+}
+
 pub simd fn decode_samples(bytes: [u8]) -> List<Sample> {
   require bytes.size % sample_size == 0
+  claim 3 * result.size == bytes.size
+  claim every i in 0..result.size { result[i] == stored(bytes, i) }
 
   List.filled_by(bytes.size / sample_size, i => {
     at = sample_size * i
@@ -62,8 +73,13 @@ pub simd fn decode_samples(bytes: [u8]) -> List<Sample> {
 }
 
 pub simd fn encode_samples(samples: [Sample]) -> List<u8> {
+  claim result.size == 3 * samples.size
+  claim every i in 0..samples.size { stored(result, i) == samples[i] }
+
   var bytes = List.filled(sample_size * samples.size, u8(0))
   for i, sample in samples {
+    invariant every k in 0..i { stored(bytes, k) == samples[k] }
+
     at = sample_size * i
     bytes[at] = u8.wrap(sample)
     bytes[at + 1] = u8.wrap(sample >> 8)
