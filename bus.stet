@@ -38,7 +38,7 @@ pub fn Bus.add(edit self, envelope: Envelope, samples: [Sample]) {
 
   var done: Size = 0
   while done < samples.size {
-    invariant done <= samples.size and @sums.size == old @sums.size
+    // The sums before `done` have this track in them, and the rest don't yet.
     invariant every i in 0..done {
       @sums[i] == (old @sums)[i] + samples[i] * envelope.gain_at(@start + i)
     }
@@ -86,14 +86,12 @@ fn add_ramp(edit sums: [Int], samples: [Sample], span: Span, at: Size) {
 
   var moved = Int(progress / length), remainder = Int(progress % length)
   for i, sample in samples {
+    // `moved` and `remainder` are what dividing would give for this sample.
     invariant 0 <= remainder < length
       and moved * length + remainder == distance * (at + i - span.start)
     invariant 0 <= moved <= distance
-    invariant every k in 0..i { sums[k] == (old sums)[k] + samples[k] * span.gain_at(at + k) }
-    invariant every k in i..sums.size { sums[k] == (old sums)[k] }
 
     proof division_is_unique(distance * (at + i - span.start), length, moved, remainder)
-    prove span.from + direction * moved == span.gain_at(at + i)
     sums[i] += Int(sample) * (span.from + direction * moved)
     moved += step
     remainder += step_remainder

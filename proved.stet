@@ -30,6 +30,8 @@ pub fn mix_in_blocks(tracks: [Track], block_size: Size) -> Mix {
     prove every i in 0..end - start { bus.sums[i] == sum_at(tracks, start + i) }
     spec before = levels
     block = bus.finish(edit levels)
+
+    // One block stands for many passes of the plain loop, so this follows each of them.
     prove every at in start..end + 1 {
       plain.mix.after(at).samples == samples + block[..at - start]
     }

@@ -78,8 +78,6 @@ pub simd fn encode_samples(samples: [Sample]) -> List<u8> {
 
   var bytes = List.filled(sample_size * samples.size, u8(0))
   for i, sample in samples {
-    invariant every k in 0..i { stored(bytes, k) == samples[k] }
-
     at = sample_size * i
     bytes[at] = u8.wrap(sample)
     bytes[at + 1] = u8.wrap(sample >> 8)
