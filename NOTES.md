@@ -12,4 +12,15 @@
 4. The mix is as long as my longest stem.
 5. A mix that's too large for the cap is refused before anything is written.
 6. The report gives the mix's real peak, and counts every clipped sample.
-7. A render changes nothing but the output file. It never replaces my stems or my sheet, and never leaves half a mix.
+7. A render changes nothing but the output file. It never replaces my sheet or a stem that's on it, and never leaves half a mix.
+
+## Other rules
+- The stems are summed exactly and rounded once, with a half going up. There's no dither. Only that sum can clip, so loud stems that cancel out don't.
+- A sample that lands exactly on full scale isn't counted as clipped. The peak is of the saved mix, so it's never above full scale.
+- Partway along a ramp, the gain is rounded toward the level that it left. Of two jumps at the same sample, the later line wins.
+- A stem is silent after its end. A stem at gain 0 still counts toward the length, and a ramp that runs past the end doesn't.
+- A sheet that has no stems, or gives the same name twice, is refused. A stem with no samples is fine.
+- A sheet is UTF-8, and may have a byte order mark and CR LF line ends. A stem's name may lead into a subfolder, but not out of the folder.
+- The sheet, the stems and the output have to be regular files, and not symbolic links or pipes.
+- A changed stem is noticed by its size, its time and its identity, so an edit that keeps all three is missed.
+- Any other file that has the output's name is replaced, even a stem that isn't on the sheet, since it looks just like an earlier mix.
