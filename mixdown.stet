@@ -38,6 +38,8 @@ pub type Output { folder: Writable, pub readonly name: Text, pub readonly max_by
 // Narrows the grant to the file `name`, and to `max_bytes` with its header. Give the cap here and
 // not on the grant, since a grant doesn't tell its limit until a write has passed it.
 pub fn Output.new(take folder: Writable, take name: Text, max_bytes: Size) -> Output {
+  claim result.name == name and result.max_bytes == max_bytes
+
   Output { folder: folder.restrict_to([name]).with_max_file_size(max_bytes), name, max_bytes }
 }
 

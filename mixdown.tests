@@ -65,6 +65,27 @@ test "a lower limit on the grant itself still holds, and keeps the old mix" {
   expect Fs.files.get("out.stem") == copy "old".bytes and Fs.files.size == 4
 }
 
+test "an output's grant reaches no other file" {
+  write_episode()
+  output = Output.new(grants.fake_folder(), "out.stem", 1000)
+  name = each("voice.stem", "new.stem", "takes/out.stem")
+  expect output.folder.save(name, "x") fails io.Error { reason: :denied, .. }
+  expect output.folder.remove(name) fails io.Error { reason: :denied, .. }
+  expect output.folder.readable.read(name) fails io.Error { reason: :denied, .. }
+  expect Disk.changes_tried == 0
+}
+
+test "an output's grant takes the cap, and not a byte more" {
+  output = Output.new(grants.fake_folder(), "out.stem", 4)
+  output.folder.save_with("out.stem", write => for piece in ["ab", "cd"] { write(piece) })
+  expect output.folder.save_with(
+    "out.stem",
+    write => for piece in ["vw", "xyz"] { write(piece) },
+  ) fails io.Error { reason: :too_large, .. }
+
+  expect Fs.files.get("out.stem") == copy "abcd".bytes
+}
+
 // Nine places are enough to tell each Gain from the next.
 fn decimal(gain: Int) -> Text {
   "{gain / unity}.{(gain % unity * 1_000_000_000 / unity).zero_pad(9)}"
