@@ -13,6 +13,8 @@ pub data Source { name: Text, envelope: Envelope, header: Header, stat: io.Stat 
 
 pub type Session { sheet_stat: io.Stat, pub readonly sources: List<Source> }
   where 1 <= sources.size <= max_tracks
+  // Stems at different rates are never mixed.
+  claim every source in @sources { source.header.sample_rate == @sources[0].header.sample_rate }
 
 // Reads the sheet and each stem's header, and checks that they can be mixed. It reads no samples.
 pub fn Session.open(folder: Readable, sheet_name: Str) -> Session fails Problem | io.Error {
@@ -53,6 +55,7 @@ fn stat_file(folder: Readable, name: Str) -> io.Stat fails Problem | io.Error {
 pub fn Session.header(self) -> Header {
   claim every source in @sources { source.header.length <= result.length }
   claim any source in @sources { source.header.length == result.length }
+  claim every source in @sources { source.header.sample_rate == result.sample_rate }
 
   longest = @sources.max_by(source => source.header.length) else panic("a session has a stem")
   longest.header

@@ -2,6 +2,7 @@ import grants
 import system { Disk, FakeDisk, Fs }
 import unix { FileControl, FileInfo }
 import ./helpers { stem_file }
+import ./stem { SampleRate }
 
 with Fs, Disk, FileInfo, FileControl = FakeDisk.new()
 
@@ -51,6 +52,20 @@ test "a refusal says what to mend" {
   )
 
   expect refusal(sheet_text) == message
+}
+
+test "a stem at another rate is refused, whether it's faster or slower, and wherever it's listed" {
+  expected = each(SampleRate(44_100), 48_000)
+  sample_rate = each(SampleRate(1), expected - 1, expected + 1, 96_000)
+  odd = each(1..4)
+  var text = ""
+  for index in 0..4 {
+    Fs.write_file("{index}.stem", stem_file([1], if index == odd { sample_rate } else { expected }))
+    text.add("stem {index}.stem gain 1\n")
+  }
+
+  expect open_with(text) fails Problem.different_rate(found)
+    and found == DifferentRate { name: "{odd}.stem", sample_rate, expected }
 }
 
 test "a sheet can't name a file outside the folder" {
