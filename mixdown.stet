@@ -67,6 +67,18 @@ pub fn render(
     any Session.open(_, _) returned opened { result.length == opened.header().length }
   }
 
+  // The stems are checked for changes after the last read, and before the old mix is replaced.
+  claim if succeeds {
+    any Session.open(_, _) returned opened {
+      any Session.check_unchanged(checked, folder) returned _ {
+        identical(checked, opened) and identical(folder, stems)
+      }
+    }
+  }
+
+  claim before Readable.read_bytes_at(_, _, _, _) { Session.check_unchanged never called }
+  claim before Session.check_unchanged(_, _) { not Writable.save_with returned _ }
+
   session = Session.open(stems, sheet_name)
   header = session.header()
   needed_bytes = stem.offset_of(header.length)

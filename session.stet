@@ -81,7 +81,20 @@ pub fn Source.read(self, folder: Readable, start: Length, end: Length) -> List<S
 
 // Each read opens its stem by name, so one that was exported again midway would be spliced in.
 pub fn Session.check_unchanged(self, folder: Readable) fails Problem | io.Error {
+  claim if succeeds {
+    every source in @sources { has_stat(folder, source.name, source.stat) }
+  }
+
   for source in @sources {
     if folder.stat(source.name) != source.stat { fail Problem.changed(source.name) }
+  }
+}
+
+// The claims above are written in these terms.
+
+// Whether the folder has given these details for the file.
+pub spec fn has_stat(folder: Readable, name: Str, stat: io.Stat?) -> Bool {
+  any Readable.stat(asked, path) returned found {
+    identical(asked, folder) and path == name and found == stat
   }
 }
