@@ -3,6 +3,7 @@ import ./bus { Bus, is_metered, sample_of }
 import ./envelope { Envelope }
 import ./fixed { Sample }
 import ./plain
+import ./stem { is_file_of }
 import ./track { Levels, Mix, Track, max_tracks, sum_at }
 
 // Drives a Bus as the renderer does, but on tracks that are in memory.
@@ -60,4 +61,10 @@ pub proof fn ramp_keeps_its_course(envelope: Envelope, index: Size, at: Size) {
   claim if at == ramp.start and at < ramp.end { gain == from }
   claim if ramp.start <= at < ramp.end { min(from, ramp.target) <= gain <= max(from, ramp.target) }
   claim if ramp.end <= at and is_before_next { gain == ramp.target }
+}
+
+// A rate and a list of samples have just one file, so a claim that gives them gives every byte.
+pub proof fn samples_fix_the_file(a: [u8], b: [u8], sample_rate: Int, samples: [Sample]) {
+  require is_file_of(a, sample_rate, samples), is_file_of(b, sample_rate, samples)
+  claim a == b
 }
