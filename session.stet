@@ -70,6 +70,15 @@ pub fn Session.has_file(self, stat: io.Stat) -> Bool {
 pub fn Source.read(self, folder: Readable, start: Length, end: Length) -> List<Sample>
     fails Problem | io.Error {
   require start <= end
+  claim every samples: List<Sample> {
+    if succeeds and @holds(folder, samples) {
+      result == samples[min(start, samples.size)..min(end, samples.size)]
+    }
+  }
+
+  claim if succeeds {
+    result.size == min(end, @header.length) - min(start, @header.length)
+  }
 
   count = min(end, @header.length) - start
   if count <= 0 { return [] }
@@ -97,4 +106,26 @@ pub spec fn has_stat(folder: Readable, name: Str, stat: io.Stat?) -> Bool {
   any Readable.stat(asked, path) returned found {
     identical(asked, folder) and path == name and found == stat
   }
+}
+
+// Whether every read of the stem so far has agreed with the file that has these samples. A proof
+// can't know that a file stays as it is, so this is the condition of the claims about a mix.
+pub spec fn Source.holds(self, folder: Readable, samples: [Sample]) -> Bool {
+  samples.size == @header.length
+    and every Readable.read_bytes_at(asked, name, at, size) returned bytes {
+      if identical(asked, folder) and name == @name {
+        is_read_of(bytes, at, size, @header.sample_rate, samples)
+      }
+    }
+}
+
+spec fn is_read_of(bytes: [u8], at: Size, size: Size, sample_rate: Int, samples: [Sample]) -> Bool {
+  any file: List<u8> {
+    stem.is_file_of(file, sample_rate, samples) and bytes == part_of(file, at, size)
+  }
+}
+
+// What a read gives. It's short only if the file ends first.
+spec fn part_of(file: [u8], at: Size, size: Size) -> [u8] {
+  file[min(at, file.size)..min(at + size, file.size)]
 }
