@@ -7,13 +7,14 @@ must only panic explicitly
 
 import grants { Readable, Writable }
 import io
-import ./bus { Bus }
+import ./bounce
 import ./fixed
+import ./plain
 import ./problem
 import ./session { Session }
 import ./sheet
 import ./stem
-import ./track
+import ./track { Track }
 
 pub type Sample = fixed.Sample
 pub type SampleRate = stem.SampleRate
@@ -30,7 +31,7 @@ pub type DifferentRate = problem.DifferentRate
 pub type OverCap = problem.OverCap
 
 // The number of samples that are mixed at a time. It only affects speed and memory.
-pub type BlockSize = Size where it >= 1
+pub type BlockSize = bounce.BlockSize
 
 // The one file that a render may write.
 pub type Output { folder: Writable, pub readonly name: Text, pub readonly max_bytes: Size }
@@ -54,6 +55,29 @@ pub fn render(
   sheet_name: Str = "mix.sheet",
   block_size: BlockSize = 65_536,
 ) -> Report fails Problem | io.Error uses files {
+  // Whatever the block size, the file and the report are those of the plain loop's mix, as long as
+  // the stems stay as they are. Even if they don't, the file has the size that its header gives.
+  claim if succeeds {
+    any Session.open(folder, name) returned opened {
+      identical(folder, stems)
+        and name == sheet_name
+        and result.sample_rate == opened.header().sample_rate
+        and result.length == opened.header().length
+        and any bounce.write_mix(_, _, _, _) returned written {
+          stem.has_header(written.bytes, result.sample_rate, result.length)
+            and written.bytes.size == 16 + 3 * result.length
+            and every tracks: List<Track> {
+              if opened.holds(stems, tracks) {
+                stem.is_file_of(written.bytes, result.sample_rate, plain.mix(tracks).samples)
+                  and result.levels == plain.mix(tracks).levels
+              }
+            }
+        }
+    }
+  }
+
+  claim Session.open.calls.size <= 1 and bounce.write_mix.calls.size <= 1
+
   // The only change to any file is one save of the output, and only of a mix that fits its cap.
   claim never uses files except [files.read, Writable.save_with]
   claim Writable.save_with.calls.size <= 1
@@ -63,9 +87,6 @@ pub fn render(
   }
 
   claim if succeeds { Writable.save_with returned _ }
-  claim if succeeds {
-    any Session.open(_, _) returned opened { result.length == opened.header().length }
-  }
 
   // The stems are checked for changes after the last read, and before the old mix is replaced.
   claim if succeeds {
@@ -92,14 +113,7 @@ pub fn render(
 
   var levels = Levels {}
   output.folder.save_with(output.name, write => {
-    write(stem.encode_header(header))
-    for start in 0..header.length by block_size {
-      end = min(start + block_size, header.length)
-      var bus = Bus.new(start, end)
-      for source in session.sources { bus.add(source.envelope, source.read(stems, start, end)) }
-      write(stem.encode_samples(bus.finish(edit levels)))
-    }
-
+    levels = bounce.write_mix(session, stems, block_size, write).levels
     session.check_unchanged(stems)
   })
 

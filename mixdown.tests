@@ -2,9 +2,8 @@ import sim
 import system { Disk, FakeDisk, Fs }
 import tasks
 import unix { FileControl, FileInfo }
-import ./fixed { max_sample, min_sample, unity }
-import ./helpers { Sketch, stem_file }
-import ./plain
+import ./fixed { max_gain, max_sample, min_sample, unity }
+import ./helpers { Sketch, envelope_of, steady, stem_file }
 
 with Fs, Disk, FileInfo, FileControl = FakeDisk.new()
 
@@ -91,8 +90,7 @@ fn decimal(gain: Int) -> Text {
   "{gain / unity}.{(gain % unity * 1_000_000_000 / unity).zero_pad(9)}"
 }
 
-test "the file holds what the plain loop gives" (first: Sketch, others: List<Sketch>, size: u8) {
-  tracks = [first.track()] + others.first_items(4).map(sketch => sketch.track())
+fn write_tracks(tracks: [Track]) {
   var text = ""
   for index, each_track in tracks {
     Fs.write_file("{index}.stem", stem_file(each_track.samples))
@@ -103,10 +101,36 @@ test "the file holds what the plain loop gives" (first: Sketch, others: List<Ske
   }
 
   Fs.write_file("mix.sheet", text)
+}
+
+test "the file holds what the plain loop gives" (first: Sketch, others: List<Sketch>, size: u8) {
+  tracks = [first.track()] + others.map(sketch => sketch.track())
+  write_tracks(tracks)
   report = render_to("out.stem", block_size: Int(size % 20) + 1)
   expected = plain.mix(tracks)
   expect Fs.files.get("out.stem") == stem_file(expected.samples)
   expect report.levels == expected.levels and report.length == expected.samples.size
+}
+
+test "ramps cross the edges of blocks of every size" {
+  ramps = envelope_of(unity, [(3, 20, 5), (20, 20, 3 * unity), (20, 27, 0), (31, 99, max_gain)])
+  tracks = [
+    Track { envelope: ramps, samples: List.filled_by(40, i => Sample(min_sample + i * 400_009)) },
+    steady(unity / 3, List.filled(25, Sample(max_sample))),
+  ]
+
+  write_tracks(tracks)
+  report = render_to("out.stem", block_size: each(1..=41))
+  expected = plain.mix(tracks)
+  expect Fs.files.get("out.stem") == stem_file(expected.samples)
+  expect report.levels == expected.levels
+}
+
+test "the most tracks at the most gain saturate, and don't wrap" {
+  write_tracks(List.filled(track.max_tracks, steady(max_gain, [0, max_sample, min_sample])))
+  report = render_to("out.stem", block_size: 2)
+  expect Fs.files.get("out.stem") == stem_file([0, max_sample, min_sample])
+  expect report.levels == Levels { peak: 8_388_608, clipped: 2, first_clipped: 1 }
 }
 
 test "the mix never replaces a stem or the sheet" {

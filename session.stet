@@ -6,7 +6,7 @@ import ./fixed { Sample }
 import ./problem { BadStem, DifferentRate, Problem }
 import ./sheet
 import ./stem { Header, Length }
-import ./track { max_tracks }
+import ./track { Track, max_tracks }
 
 // A stem on the disk. `stat` is from before anything was read from it.
 pub data Source { name: Text, envelope: Envelope, header: Header, stat: io.Stat }
@@ -105,6 +105,13 @@ pub fn Session.check_unchanged(self, folder: Readable) fails Problem | io.Error 
 pub spec fn has_stat(folder: Readable, name: Str, stat: io.Stat?) -> Bool {
   any Readable.stat(asked, path) returned found {
     identical(asked, folder) and path == name and found == stat
+  }
+}
+
+// Whether these are the session's tracks: the sheet's gains, and the samples that are on the disk.
+pub spec fn Session.holds(self, folder: Readable, tracks: [Track]) -> Bool {
+  tracks.size == @sources.size and every i, source in @sources {
+    tracks[i].envelope == source.envelope and source.holds(folder, tracks[i].samples)
   }
 }
 
