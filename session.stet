@@ -18,10 +18,28 @@ pub type Session { sheet_stat: io.Stat, pub readonly sources: List<Source> }
 
 // Reads the sheet and each stem's header, and checks that they can be mixed. It reads no samples.
 pub fn Session.open(folder: Readable, sheet_name: Str) -> Session fails Problem | io.Error {
+  // The session has each stem on the sheet and no other, with its gains and its own header.
+  claim before sheet.parse(text) {
+    sheet.parse never called
+      and any Readable.read_text(asked, name, _) returned found {
+        identical(asked, folder) and name == sheet_name and found == text
+      }
+  }
+
+  claim if succeeds {
+    any sheet.parse(_) returned entries { are_listed(result.sources, entries) }
+  }
+
+  claim if succeeds { has_stat(folder, sheet_name, result.sheet_stat) }
+  claim if succeeds {
+    every source in result.sources { source.is_from(folder) }
+  }
+
   sheet_stat = stat_file(folder, sheet_name)
   text = folder.read_text(sheet_name)
   entries = sheet.parse(text) catch bad { fail Problem.bad_sheet(bad) }
   sources = entries.map(entry => open_source(folder, entry))
+  prove are_listed(sources, entries)
   expected = sources.first()?.header.sample_rate else fail Problem.no_stems
 
   // Nothing is resampled, so a stem at another rate would play at the wrong pitch.
@@ -34,6 +52,10 @@ pub fn Session.open(folder: Readable, sheet_name: Str) -> Session fails Problem 
 }
 
 fn open_source(folder: Readable, entry: sheet.Entry) -> Source fails Problem | io.Error {
+  claim if succeeds {
+    result.name == entry.name and result.envelope == entry.envelope and result.is_from(folder)
+  }
+
   stat = stat_file(folder, entry.name)
   bytes = folder.read_bytes_at(entry.name, 0, stem.header_size)
   header = stem.decode_header(bytes, stat.size) catch flaw {
@@ -106,6 +128,25 @@ pub spec fn has_stat(folder: Readable, name: Str, stat: io.Stat?) -> Bool {
   any Readable.stat(asked, path) returned found {
     identical(asked, folder) and path == name and found == stat
   }
+}
+
+spec fn are_listed(sources: [Source], entries: [sheet.Entry]) -> Bool {
+  sources.size == entries.size and every i, entry in entries {
+    sources[i].name == entry.name and sources[i].envelope == entry.envelope
+  }
+}
+
+// Whether the folder has given these details and this header for the stem, and the two agree.
+spec fn Source.is_from(self, folder: Readable) -> Bool {
+  has_stat(folder, @name, @stat)
+    and @stat.kind == :file
+    and @stat.size == 16 + 3 * @header.length
+    and any Readable.read_bytes_at(asked, name, at, _) returned bytes {
+      identical(asked, folder)
+        and name == @name
+        and at == 0
+        and stem.has_header(bytes, @header.sample_rate, @header.length)
+    }
 }
 
 // Whether these are the session's tracks: the sheet's gains, and the samples that are on the disk.
