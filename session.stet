@@ -4,6 +4,7 @@ import io
 import ./envelope { Envelope }
 import ./fixed { Sample }
 import ./problem { BadStem, DifferentRate, Problem }
+import ./reasons
 import ./sheet
 import ./stem { Header, Length }
 import ./track { Track, max_tracks }
@@ -34,6 +35,9 @@ pub fn Session.open(folder: Readable, sheet_name: Str) -> Session fails Problem 
   claim if succeeds {
     every source in result.sources { source.is_from(folder) }
   }
+
+  claim if fails Problem(problem) { reasons.is_in_folder(problem, folder, sheet_name) }
+  claim if fails io.Error(error) { reasons.is_read_error(error) }
 
   sheet_stat = stat_file(folder, sheet_name)
   text = folder.read_text(sheet_name)

@@ -1,0 +1,69 @@
+// What makes each refusal true, in terms of what the folder has answered. Only claims use these.
+import grants { Readable }
+import io
+import ./problem { Problem }
+import ./sheet
+import ./stem
+
+// Whether the sheet or a stem that's on it really has this problem.
+pub spec fn is_in_folder(problem: Problem, folder: Readable, sheet_name: Str) -> Bool {
+  match problem {
+    :bad_sheet(bad) => any sheet.parse(_) failed found { found == bad }
+    :no_stems => any sheet.parse(_) returned entries { entries.is_empty() }
+    :bad_stem(bad) => is_listed(bad.name) and has_flaw(folder, bad.name, bad.flaw)
+    :different_rate(odd) => odd.sample_rate != odd.expected
+      and is_listed(odd.name)
+      and has_rate(folder, odd.name, odd.sample_rate)
+      and any sheet.parse(_) returned entries {
+        entries.first() is some(first) and has_rate(folder, first.name, odd.expected)
+      }
+    :not_a_file(name) => (name == sheet_name or is_listed(name)) and is_irregular(folder, name)
+    :changed(_) | :over_cap(_) | :output_is_input(_) => false
+  }
+}
+
+spec fn is_listed(name: Str) -> Bool {
+  any sheet.parse(_) returned entries {
+    any entry in entries { entry.name == name }
+  }
+}
+
+pub spec fn has_flaw(folder: Readable, name: Str, flaw: stem.Flaw) -> Bool {
+  any Readable.stat(asked, path) returned found {
+    identical(asked, folder)
+      and path == name
+      and found is some(stat)
+      and any Readable.read_bytes_at(source, file, at, size) returned bytes {
+        identical(source, folder)
+          and file == name
+          and at == 0
+          and size >= 16
+          and stem.has_flaw(bytes, stat.size, flaw)
+      }
+  }
+}
+
+spec fn has_rate(folder: Readable, name: Str, sample_rate: Int) -> Bool {
+  any Readable.read_bytes_at(asked, path, at, _) returned bytes {
+    identical(asked, folder)
+      and path == name
+      and at == 0
+      and bytes.size >= 16
+      and little_endian(bytes[4..8]) == sample_rate
+  }
+}
+
+pub spec fn is_irregular(folder: Readable, name: Str) -> Bool {
+  any Readable.stat(asked, path) returned found {
+    identical(asked, folder) and path == name and found is some(stat) and stat.kind != :file
+  }
+}
+
+// Whether a read failed with this error, or the error says that a file is missing and it is.
+pub spec fn is_read_error(error: io.Error) -> Bool {
+  (any Readable.stat(_, _) failed found { found == error })
+    or (any Readable.read_text(_, _, _) failed found { found == error })
+    or (any Readable.read_bytes_at(_, _, _, _) failed found { found == error })
+    or (error.reason is :missing
+      and any Readable.stat(_, name) returned found { name == error.path and found is none })
+}
