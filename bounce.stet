@@ -5,6 +5,7 @@ import ./bus { Bus, is_metered, sample_of }
 import ./fixed { Sample }
 import ./plain
 import ./problem { Problem }
+import ./reasons
 import ./session { Session }
 import ./stem { Length, has_header, has_samples, is_file_of }
 import ./track { Levels, Track, max_tracks, sum_at }
@@ -33,10 +34,23 @@ pub fn write_mix(
     }
   }
 
+  claim if fails Problem(problem) {
+    any source in session.sources { reasons.is_change(problem, source, folder) }
+  }
+
+  claim if fails io.Error(error) {
+    reasons.is_read_error(error) or any write_piece(_, _, _) failed found { found == error }
+  }
+
+  // Even a mix that fails midway has written no more than the whole file.
+  claim before write_piece(written, more, _) {
+    written.size + more.size <= 16 + 3 * session.header().length
+  }
+
   header = session.header()
   var bytes: ProofOnly<List<u8>> = proof_only([]), levels = Levels {}, start: Length = 0
   spec var samples = List<Sample>()
-  add(edit bytes, stem.encode_header(header), write)
+  write_piece(edit bytes, stem.encode_header(header), write)
   while start < header.length {
     invariant start <= header.length and levels.clipped <= start and samples.size == start
     invariant has_header(bytes, header.sample_rate, header.length)
@@ -64,7 +78,7 @@ pub fn write_mix(
       block_follows_plain(tracks, start, bus.sums, block)
     }
 
-    add(edit bytes, stem.encode_samples(block), write)
+    write_piece(edit bytes, stem.encode_samples(block), write)
     spec samples += block
     start = end
   }
@@ -73,7 +87,7 @@ pub fn write_mix(
 }
 
 // Every write has to go through here, or the claims won't know of it.
-fn add(edit written: ProofOnly<List<u8>>, bytes: [u8], write: fn([u8]) fails io.Error)
+fn write_piece(edit written: ProofOnly<List<u8>>, bytes: [u8], write: fn([u8]) fails io.Error)
     fails io.Error {
   write(bytes)
   written = proof_only(written + bytes)
@@ -89,6 +103,12 @@ fn sum_block(session: Session, folder: Readable, start: Length, end: Length) -> 
       every i in 0..end - start { result.sums[i] == sum_at(tracks, start + i) }
     }
   }
+
+  claim if fails Problem(problem) {
+    any source in session.sources { reasons.is_change(problem, source, folder) }
+  }
+
+  claim if fails io.Error(error) { reasons.is_read_error(error) }
 
   var bus = Bus.new(start, end)
   for index, source in session.sources {

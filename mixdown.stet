@@ -11,6 +11,7 @@ import ./bounce
 import ./fixed
 import ./plain
 import ./problem
+import ./reasons
 import ./session { Session }
 import ./sheet
 import ./stem
@@ -81,12 +82,31 @@ pub fn render(
   // The only change to any file is one save of the output, and only of a mix that fits its cap.
   claim never uses files except [files.read, Writable.save_with]
   claim Writable.save_with.calls.size <= 1
-  claim before Writable.save_with(_, name, _) {
-    name == output.name
+  claim before Writable.save_with(folder, name, _) {
+    identical(folder, output.folder)
+      and name == output.name
       and any Session.open(_, _) returned opened { fits(opened, output.max_bytes) }
   }
 
   claim if succeeds { Writable.save_with returned _ }
+
+  // No write passes the cap, so the grant that Output.new narrowed has no cause to refuse one.
+  claim before bounce.write_piece(written, more, _) { written.size + more.size <= output.max_bytes }
+
+  // The output isn't the sheet or one of its stems.
+  claim before Writable.save_with(_, _, _) {
+    any Session.open(_, _) returned opened {
+      any Readable.stat(folder, name) returned found {
+        identical(folder, output.folder.readable)
+          and name == output.name
+          and not (found is some(existing) and opened.is_input(existing))
+      }
+    }
+  }
+
+  // A mix is refused only for a reason that's true.
+  claim if fails Problem(refusal) { is_true(refusal, stems, output, sheet_name) }
+  claim if fails io.Error(error) { reasons.is_read_error(error) or Writable.save_with failed _ }
 
   // The stems are checked for changes after the last read, and before the old mix is replaced.
   claim if succeeds {
@@ -123,4 +143,28 @@ pub fn render(
 // Whether a file that's as long as any of the stems is within the cap.
 spec fn fits(opened: Session, max_bytes: Int) -> Bool {
   every source in opened.sources { 16 + 3 * source.header.length <= max_bytes }
+}
+
+// Whether what a refusal says is so, going by what the folders have answered.
+spec fn is_true(refusal: Problem, stems: Readable, output: Output, sheet_name: Str) -> Bool {
+  match refusal {
+    :over_cap(over) => any Session.open(_, _) returned opened {
+      not fits(opened, output.max_bytes)
+        and over.needed_bytes == 16 + 3 * opened.header().length
+        and over.max_bytes == output.max_bytes
+    }
+    :output_is_input(name) => name == output.name
+      and any Session.open(_, _) returned opened {
+        any Readable.stat(folder, path) returned found {
+          identical(folder, output.folder.readable)
+            and path == name
+            and found is some(existing)
+            and opened.is_input(existing)
+        }
+      }
+    :changed(_) => any Session.open(_, _) returned opened {
+      any source in opened.sources { reasons.is_change(refusal, source, stems) }
+    }
+    else => reasons.is_in_folder(refusal, stems, sheet_name)
+  }
 }

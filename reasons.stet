@@ -2,6 +2,7 @@
 import grants { Readable }
 import io
 import ./problem { Problem }
+import ./session { Source }
 import ./sheet
 import ./stem
 
@@ -28,7 +29,7 @@ spec fn is_listed(name: Str) -> Bool {
   }
 }
 
-pub spec fn has_flaw(folder: Readable, name: Str, flaw: stem.Flaw) -> Bool {
+spec fn has_flaw(folder: Readable, name: Str, flaw: stem.Flaw) -> Bool {
   any Readable.stat(asked, path) returned found {
     identical(asked, folder)
       and path == name
@@ -53,9 +54,31 @@ spec fn has_rate(folder: Readable, name: Str, sample_rate: Int) -> Bool {
   }
 }
 
-pub spec fn is_irregular(folder: Readable, name: Str) -> Bool {
+spec fn is_irregular(folder: Readable, name: Str) -> Bool {
   any Readable.stat(asked, path) returned found {
     identical(asked, folder) and path == name and found is some(stat) and stat.kind != :file
+  }
+}
+
+// Whether the problem is that this stem has changed, and it really has.
+pub spec fn is_change(problem: Problem, source: Source, folder: Readable) -> Bool {
+  problem is :changed(name)
+    and name == source.name
+    and (has_new_stat(source, folder) or is_cut_short(source, folder))
+}
+
+spec fn has_new_stat(source: Source, folder: Readable) -> Bool {
+  any Readable.stat(asked, path) returned found {
+    identical(asked, folder) and path == source.name and found != source.stat
+  }
+}
+
+spec fn is_cut_short(source: Source, folder: Readable) -> Bool {
+  any Readable.read_bytes_at(asked, path, at, size) returned bytes {
+    identical(asked, folder)
+      and path == source.name
+      and bytes.size < size
+      and at + size <= 16 + 3 * source.header.length
   }
 }
 

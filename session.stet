@@ -89,6 +89,8 @@ pub fn Session.header(self) -> Header {
 
 // Whether a file is the sheet or one of its stems, under any name.
 pub fn Session.has_file(self, stat: io.Stat) -> Bool {
+  claim result == @is_input(stat)
+
   @sheet_stat.is_same_file(stat) or @sources.any(source => source.stat.is_same_file(stat))
 }
 
@@ -120,6 +122,12 @@ pub fn Session.check_unchanged(self, folder: Readable) fails Problem | io.Error 
     every source in @sources { has_stat(folder, source.name, source.stat) }
   }
 
+  claim if fails Problem(problem) {
+    any source in @sources { reasons.is_change(problem, source, folder) }
+  }
+
+  claim if fails io.Error(error) { reasons.is_read_error(error) }
+
   for source in @sources {
     if folder.stat(source.name) != source.stat { fail Problem.changed(source.name) }
   }
@@ -132,6 +140,12 @@ pub spec fn has_stat(folder: Readable, name: Str, stat: io.Stat?) -> Bool {
   any Readable.stat(asked, path) returned found {
     identical(asked, folder) and path == name and found == stat
   }
+}
+
+pub spec fn Session.is_input(self, stat: io.Stat) -> Bool {
+  ([@sheet_stat] + @sources.map(source => source.stat)).any(
+    input => input.device == stat.device and input.inode == stat.inode
+  )
 }
 
 spec fn are_listed(sources: [Source], entries: [sheet.Entry]) -> Bool {
