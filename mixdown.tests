@@ -49,6 +49,25 @@ test "a mix that's over the cap is refused before anything is written" {
   expect Disk.changes_tried == 0 and Fs.files.size == 3
 }
 
+test "a mix is refused just when it's over its cap" (first: u8, others: List<u8>, size: u8) {
+  lengths = ([first] + others.first_items(3)).map(length => Int(length % 40))
+  write_tracks(lengths.map(length => steady(unity, List.filled(length, Sample(1)))))
+  Fs.write_file("out.stem", List.filled(200, u8(1)))
+  before = copy Fs.files
+  needed_bytes = 16 + 3 * (lengths.max() else panic("there's a first stem"))
+  block_size = Int(size % 20) + 1
+  for max_bytes in [0, needed_bytes - 3, needed_bytes - 1] {
+    expect render_to("out.stem", max_bytes, block_size) fails Problem.over_cap(over)
+      and over == OverCap { needed_bytes, max_bytes }
+  }
+
+  expect Disk.changes_tried == 0 and Fs.files == before
+  for max_bytes in [needed_bytes, needed_bytes + 1, 1 << 56] {
+    expect 16 + 3 * render_to("out.stem", max_bytes, block_size).length == needed_bytes
+    expect Fs.files.get("out.stem")?.size == needed_bytes
+  }
+}
+
 test "a mix may fill its cap, and replace an older one that was larger" {
   write_episode()
   Fs.write_file("out.stem", List.filled(500, u8(1)))
@@ -133,6 +152,14 @@ test "the most tracks at the most gain saturate, and don't wrap" {
   expect report.levels == Levels { peak: 8_388_608, clipped: 2, first_clipped: 1 }
 }
 
+test "the stems and the output may be in different folders, under the same name" {
+  write_episode()
+  Fs.write_file("bounces/voice.stem", "old")
+  output = Output.new(grants.writable("bounces"), "voice.stem", 37)
+  _ = render(grants.readable("."), output)
+  expect Fs.files.get("bounces/voice.stem") == episode_mix()
+}
+
 test "the mix never replaces a stem or the sheet" {
   write_episode()
   name = each("voice.stem", "music.stem", "mix.sheet")
@@ -151,6 +178,7 @@ fn try_render(block_size: BlockSize) -> Bool {
 
 test "whatever fails, the output is the old mix or all of the new one" {
   write_episode()
+  inputs = copy Fs.files
   Fs.write_file("out.stem", "old")
   is_saved = always(
     () => has_old_mix() or has_new_mix(),
@@ -162,6 +190,7 @@ test "whatever fails, the output is the old mix or all of the new one" {
   )
 
   expect has_new_mix() or not is_saved
+  expect inputs.all((name, bytes) => Fs.files.get(name) == bytes)
 }
 
 test "renders of one file at the same time leave a whole mix" {
@@ -170,19 +199,26 @@ test "renders of one file at the same time leave a whole mix" {
   expect results == [true, true, true] and has_new_mix() and Fs.files.size == 4
 }
 
-// Exports the music again, at the same length, once the render has read a few blocks.
-fn replace_music_midway() {
+// Exports a stem again, at the same length, once the render has read a few blocks.
+fn replace_midway(name: Str) {
   while Disk.read_at_yielding.calls.size < 20 and tasks.yield_now() {}
-  grants.fake_folder().save("music.stem", stem_file(List.filled(400, Sample(-1))))
+  grants.fake_folder().save(name, stem_file(List.filled(400, Sample(-1))))
 }
 
 test "a stem that's replaced during the render isn't spliced in" {
-  write_episode()
-  Fs.write_file("music.stem", stem_file(List.filled(400, Sample(1))))
+  write_tracks(List.filled(3, steady(unity, List.filled(400, Sample(1)))))
   Fs.write_file("out.stem", "old")
-  expect tasks.all(() => render_to("out.stem"), () => replace_music_midway()) fails Problem.changed(
-    "music.stem"
-  )
+  replaced = "{each(0..3)}.stem"
+  expect tasks.all(
+    () => render_to("out.stem"),
+    () => replace_midway(replaced),
+  ) fails Problem.changed(name) and name == replaced
 
-  expect has_old_mix() and Fs.files.size == 4
+  expect has_old_mix() and Fs.files.size == 5
+}
+
+test "a refusal's message gives its details" {
+  over_cap = Problem.over_cap(OverCap { needed_bytes: 37, max_bytes: 36 })
+  expect "{over_cap}" == "the mix needs 37 bytes, and its cap is 36"
+  expect "{Problem.changed("a.stem")}" == "the stem a.stem changed while it was being mixed"
 }
