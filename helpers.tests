@@ -1,5 +1,5 @@
 import ./envelope { Envelope, Ramp }
-import ./fixed { Gain, Sample }
+import ./fixed { Gain, Sample, unity }
 import ./stem { SampleRate, Stem }
 import ./track { Track }
 
@@ -34,4 +34,9 @@ pub fn Sketch.track(self) -> Track {
 
 pub fn stem_file(take samples: List<Sample>, sample_rate: SampleRate = 48_000) -> List<u8> {
   Stem { sample_rate, samples }.encode()
+}
+
+// Nine places are enough to tell each Gain from the next.
+pub fn decimal(gain: Int) -> Text {
+  "{gain / unity}.{(gain % unity * 1_000_000_000 / unity).zero_pad(9)}"
 }

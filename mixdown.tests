@@ -3,7 +3,7 @@ import system { Disk, FakeDisk, Fs }
 import tasks
 import unix { FileControl, FileInfo }
 import ./fixed { max_gain, max_sample, min_sample, unity }
-import ./helpers { Sketch, envelope_of, steady, stem_file }
+import ./helpers { Sketch, decimal, envelope_of, steady, stem_file }
 
 with Fs, Disk, FileInfo, FileControl = FakeDisk.new()
 
@@ -102,11 +102,6 @@ test "an output's grant takes the cap, and not a byte more" {
   ) fails io.Error { reason: :too_large, .. }
 
   expect Fs.files.get("out.stem") == copy "abcd".bytes
-}
-
-// Nine places are enough to tell each Gain from the next.
-fn decimal(gain: Int) -> Text {
-  "{gain / unity}.{(gain % unity * 1_000_000_000 / unity).zero_pad(9)}"
 }
 
 fn write_tracks(tracks: [Track]) {

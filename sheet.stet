@@ -40,19 +40,30 @@ Mistake is Shown {
 pub data BadLine { line: Int, mistake: Mistake }
 
 pub fn parse(text: Str) -> List<Entry> fails BadLine {
-  claim if succeeds { result.size <= max_tracks }
+  claim if succeeds { result.size <= max_tracks and has_no_repeats(result) }
 
   var entries = List<Entry>()
 
   // Some editors begin a text file with a byte order mark.
   for index, line in text.trim_prefix("\u{feff}").lines() {
+    invariant has_no_repeats(entries)
+
     add_line(edit entries, line.trim()) catch mistake { fail BadLine { line: index + 1, mistake } }
   }
 
   entries
 }
 
+// A name that came twice would have its stem mixed in twice.
+spec fn has_no_repeats(entries: [Entry]) -> Bool {
+  every later in 0..entries.size {
+    every earlier in 0..later { entries[earlier].name != entries[later].name }
+  }
+}
+
 fn add_line(edit entries: List<Entry>, line: Str) fails Mistake {
+  claim if has_no_repeats(old entries) { has_no_repeats(entries) }
+
   if line.is_empty() or line.starts_with("#") { return }
   match line.words().list() {
     ["stem", _, .., "gain", gain] => {

@@ -1,4 +1,4 @@
-import ./helpers { envelope_of }
+import ./helpers { Sketch, decimal, envelope_of }
 
 test "each ramp goes to the stem above it" {
   text = """
@@ -60,4 +60,36 @@ test "a sheet has as many stems as a sum has room for" {
   full = List.filled_by(max_tracks, i => "stem {i} gain 1\n").join("")
   expect parse(full).size == 1023
   expect parse("{full}stem extra gain 1") fails BadLine { line: 1024, mistake: :too_many_stems }
+}
+
+// The names are alike, so that one can be mistaken for another.
+fn entries_of(sketches: [Sketch]) -> List<Entry> {
+  List.filled_by(sketches.size, i => {
+    name = ["take", "Take", "take 1", "takes/take"][i % 4] + "1".repeat(i / 4)
+    Entry { name, envelope: sketches[i].track().envelope }
+  })
+}
+
+fn lines_of(entries: [Entry]) -> List<Text> {
+  entries.flat_map(entry => {
+    ramps =
+      entry.envelope.ramps.map(ramp => "ramp {ramp.start}..{ramp.end} to {decimal(ramp.target)}")
+    ["stem {entry.name} gain {decimal(entry.envelope.initial)}"] + ramps
+  })
+}
+
+test "a sheet reads back as it was written, in any layout" (sketches: List<Sketch>) {
+  entries = entries_of(sketches)
+  for gap in ["\n", "\r\n", " \n\n\t", "\n  # stem take gain 1\n"] {
+    expect parse(lines_of(entries).join(gap)) == entries
+  }
+}
+
+test "any earlier stem's name is refused a second time" (sketches: List<Sketch>) {
+  entries = entries_of(sketches)
+  lines = lines_of(entries)
+  for entry in entries {
+    expect parse((lines + ["stem {entry.name} gain 1"]).join("\n")) fails found
+      and found == BadLine { line: lines.size + 1, mistake: :repeated_stem }
+  }
 }
