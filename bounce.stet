@@ -113,6 +113,8 @@ fn sum_block(session: Session, folder: Readable, start: Length, end: Length) -> 
   var bus = Bus.new(start, end)
   for index, source in session.sources {
     invariant bus.start == start and bus.tracks == index and bus.sums.size == end - start
+
+    // The bus has the exact sum of the stems before this one.
     invariant every tracks: List<Track> {
       if session.holds(folder, tracks) {
         every i in 0..end - start { bus.sums[i] == sum_at(tracks[..index], start + i) }

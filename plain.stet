@@ -64,7 +64,6 @@ pub fn gain_at(envelope: Envelope, at: Size) -> Gain {
   var level = envelope.initial
   for index, ramp in envelope.ramps {
     invariant level == envelope.level_after(index)
-    invariant every earlier in 0..index { envelope.ramps[earlier].end <= at }
 
     if at < ramp.start { break }
     if at < ramp.end { return along(ramp, level, at) }

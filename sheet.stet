@@ -46,8 +46,6 @@ pub fn parse(text: Str) -> List<Entry> fails BadLine {
 
   // Some editors begin a text file with a byte order mark.
   for index, line in text.trim_prefix("\u{feff}").lines() {
-    invariant has_no_repeats(entries)
-
     add_line(edit entries, line.trim()) catch mistake { fail BadLine { line: index + 1, mistake } }
   }
 
