@@ -13,6 +13,8 @@
 5. A mix that's too large for the cap is refused before anything is written.
 6. The report gives the mix's real peak, and counts every clipped sample.
 7. A render changes nothing but the output file. It never replaces my sheet or a stem that's on it, and never leaves half a mix.
+8. Stems at different sample rates are never mixed, and nor is one that's seen to change during the render.
+9. A mix is refused only for a reason that's true. One that fits its cap is never refused as over it.
 
 ## Other rules
 - The stems are summed exactly and rounded once, with a half going up. There's no dither. Only that sum can clip, so loud stems that cancel out don't.
@@ -23,4 +25,5 @@
 - A sheet is UTF-8, and may have a byte order mark and CR LF line ends. A stem's name may lead into a subfolder, but not out of the folder.
 - The sheet, the stems and the output have to be regular files, and not symbolic links or pipes.
 - A changed stem is noticed by its size, its time and its identity, so an edit that keeps all three is missed.
+- The output is compared with the sheet and the stems once, before the save begins. An input that's saved again or moved under the output's name while the render runs may be missed.
 - Any other file that has the output's name is replaced, even a stem that isn't on the sheet, since it looks just like an earlier mix.
