@@ -23,6 +23,15 @@ pub spec fn is_in_folder(problem: Problem, folder: Readable, sheet_name: Str) ->
   }
 }
 
+// Whether this one file really has the problem.
+pub spec fn is_in_file(problem: Problem, folder: Readable, name: Str) -> Bool {
+  match problem {
+    :bad_stem(bad) => bad.name == name and has_flaw(folder, name, bad.flaw)
+    :not_a_file(refused) => refused == name and is_irregular(folder, name)
+    else => false
+  }
+}
+
 spec fn is_listed(name: Str) -> Bool {
   any sheet.parse(_) returned entries {
     any entry in entries { entry.name == name }

@@ -60,6 +60,9 @@ fn open_source(folder: Readable, entry: sheet.Entry) -> Source fails Problem | i
     result.name == entry.name and result.envelope == entry.envelope and result.is_from(folder)
   }
 
+  claim if fails Problem(problem) { reasons.is_in_file(problem, folder, entry.name) }
+  claim if fails io.Error(error) { reasons.is_read_error(error) }
+
   stat = stat_file(folder, entry.name)
   bytes = folder.read_bytes_at(entry.name, 0, stem.header_size)
   header = stem.decode_header(bytes, stat.size) catch flaw {
