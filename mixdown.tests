@@ -194,9 +194,14 @@ test "renders of one file at the same time leave a whole mix" {
   expect results == [true, true, true] and has_new_mix() and Fs.files.size == 4
 }
 
+// Waits until a render that runs beside this task has read this many headers and blocks.
+fn wait_for_reads(count: Int) {
+  while Disk.read_at_yielding.calls.size < count and tasks.yield_now() {}
+}
+
 // Exports a stem again, at the same length, once the render has read a few blocks.
 fn replace_midway(name: Str) {
-  while Disk.read_at_yielding.calls.size < 20 and tasks.yield_now() {}
+  wait_for_reads(20)
   grants.fake_folder().save(name, stem_file(List.filled(400, Sample(-1))))
 }
 
@@ -210,6 +215,53 @@ test "a stem that's replaced during the render isn't spliced in" {
   ) fails Problem.changed(name) and name == replaced
 
   expect has_old_mix() and Fs.files.size == 5
+}
+
+// Renders while `change` is made, and returns the refusal's message, or none if there wasn't one.
+fn refusal_during(output_name: Str, change: concurrent fn() fails io.Error) -> Text? {
+  (message, _) = tasks.all(() => {
+    _ = render_to(output_name) catch e { return some("{e}") }
+    none
+  }, change)
+
+  message
+}
+
+test "a sheet that's saved again under the output's name isn't replaced" {
+  write_episode()
+  text = copy Fs.files["mix.sheet"]
+  message = refusal_during("mix.sheet", () => {
+    wait_for_reads(1)
+    grants.fake_folder().save("mix.sheet", text)
+  })
+
+  expect Fs.files.get("mix.sheet") == text
+  expect message == "mix.sheet changed during the render"
+}
+
+test "a sheet that's moved to the output's name isn't replaced" {
+  write_episode()
+  text = copy Fs.files["mix.sheet"]
+  message = refusal_during("out.stem", () => {
+    wait_for_reads(3)
+    grants.fake_folder().rename("mix.sheet", "out.stem")
+  })
+
+  expect Fs.files.get("out.stem") == text
+  expect message == "mix.sheet changed during the render"
+}
+
+test "half of a sheet that's still being written isn't mixed" {
+  write_episode()
+  Fs.write_file("mix.sheet", "stem voice.stem gain 2\n")
+  Fs.write_file("out.stem", "old")
+  message = refusal_during("out.stem", () => {
+    wait_for_reads(1)
+    grants.fake_folder().append("mix.sheet", "stem music.stem gain 1\n")
+  })
+
+  expect has_old_mix()
+  expect message == "mix.sheet changed during the render"
 }
 
 test "a refusal's message gives its details" {
