@@ -133,6 +133,12 @@ pub fn render(
 
   var levels = Levels {}
   output.folder.save_with(output.name, write => {
+    // The save only goes through if this succeeds. By then the sheet and the stems are still the
+    // files that the output was compared with, under their own names, so it replaces none of them.
+    claim if succeeds {
+      after bounce.write_mix(_, _, _, _) returned _ { session.is_unchanged(stems) }
+    }
+
     levels = bounce.write_mix(session, stems, block_size, write).levels
     session.check_unchanged(stems)
   })

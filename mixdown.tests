@@ -264,6 +264,40 @@ test "half of a sheet that's still being written isn't mixed" {
   expect message == "mix.sheet changed during the render"
 }
 
+type Change = saved_again | grown | moved_to_output
+
+fn make_change(change: Change, name: Str, output_name: Str) {
+  folder = grants.fake_folder()
+  match change {
+    :saved_again => folder.save(name, folder.readable.read(name))
+    :grown => folder.append(name, "\n")
+    :moved_to_output => folder.rename(name, output_name)
+  }
+}
+
+// The episode takes five reads: two headers and then three blocks. By the second, the render has
+// looked at every input.
+test "whichever input changes, and whenever, the render is refused and replaces nothing" {
+  write_episode()
+  Fs.write_file("out.stem", "old")
+  name = each("mix.sheet", "voice.stem", "music.stem")
+  change = each(Change.all)
+  output_name = if change is :moved_to_output { "out.stem" } else { each("out.stem", name) }
+  reads = each(2..=5)
+  var expected = copy Fs.files
+  if change is :grown { expected[name].push('\n') }
+  if change is :moved_to_output {
+    expected[output_name] = expected.swap_remove(name) else panic("it's an input")
+  }
+
+  message = refusal_during(output_name, () => {
+    wait_for_reads(reads)
+    make_change(change, name, output_name)
+  })
+
+  expect message is not none and Fs.files == expected
+}
+
 test "a refusal's message gives its details" {
   over_cap = Problem.over_cap(OverCap { needed_bytes: 37, max_bytes: 36 })
   expect "{over_cap}" == "the mix needs 37 bytes, and its cap is 36"

@@ -12,7 +12,7 @@ import ./track { Track, max_tracks }
 // A stem on the disk. `stat` is from before anything was read from it.
 pub data Source { name: Text, envelope: Envelope, header: Header, stat: io.Stat }
 
-pub type Session { sheet_stat: io.Stat, pub readonly sources: List<Source> }
+pub type Session { sheet_name: Text, sheet_stat: io.Stat, pub readonly sources: List<Source> }
   where 1 <= sources.size <= max_tracks
   // Stems at different rates are never mixed.
   claim every source in @sources { source.header.sample_rate == @sources[0].header.sample_rate }
@@ -31,7 +31,7 @@ pub fn Session.open(folder: Readable, sheet_name: Str) -> Session fails Problem 
     any sheet.parse(_) returned entries { are_listed(result.sources, entries) }
   }
 
-  claim if succeeds { has_stat(folder, sheet_name, result.sheet_stat) }
+  claim if succeeds { result.sheet_name == sheet_name and has_stat(folder, sheet_name, result.sheet_stat) }
   claim if succeeds {
     every source in result.sources { source.is_from(folder) }
   }
@@ -52,7 +52,7 @@ pub fn Session.open(folder: Readable, sheet_name: Str) -> Session fails Problem 
     fail Problem.different_rate(DifferentRate { name: odd.name, sample_rate, expected })
   }
 
-  Session { sheet_stat, sources }
+  Session { sheet_name, sheet_stat, sources }
 }
 
 fn open_source(folder: Readable, entry: sheet.Entry) -> Source fails Problem | io.Error {
@@ -143,6 +143,12 @@ pub spec fn has_stat(folder: Readable, name: Str, stat: io.Stat?) -> Bool {
   any Readable.stat(asked, path) returned found {
     identical(asked, folder) and path == name and found == stat
   }
+}
+
+// Whether the folder has shown that each name that the mix was read from has the file that it had.
+pub spec fn Session.is_unchanged(self, folder: Readable) -> Bool {
+  has_stat(folder, @sheet_name, @sheet_stat)
+    and every source in @sources { has_stat(folder, source.name, source.stat) }
 }
 
 pub spec fn Session.is_input(self, stat: io.Stat) -> Bool {
