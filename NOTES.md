@@ -13,7 +13,7 @@
 5. A mix that's too large for the cap is refused before anything is written.
 6. The report gives the mix's real peak, and counts every clipped sample.
 7. A render changes nothing but the output file. It never replaces my sheet or a stem that's on it, and never leaves half a mix.
-8. Stems at different sample rates are never mixed, and nor is one that's seen to change during the render.
+8. Stems at different sample rates are never mixed, and nor is a stem or a sheet that's seen to change during the render.
 9. A mix is refused only for a reason that's true. One that fits its cap is never refused as over it.
 
 ## Other rules
@@ -24,6 +24,6 @@
 - A sheet that has no stems, or gives the same name twice, is refused. A stem with no samples is fine.
 - A sheet is UTF-8, and may have a byte order mark and CR LF line ends. A stem's name may lead into a subfolder, but not out of the folder.
 - The sheet, the stems and the output have to be regular files, and not symbolic links or pipes.
-- A changed stem is noticed by its size, its time and its identity, so an edit that keeps all three is missed.
-- The output is compared with the sheet and the stems once, before the save begins. An input that's saved again or moved under the output's name while the render runs may be missed.
+- A changed stem or sheet is noticed by its size, its time and its identity, so an edit that keeps all three is missed.
+- The sheet and the stems are last checked once the whole mix is written. An input that's moved to the output's name after that, while the mix is being synced to the disk, is replaced.
 - Any other file that has the output's name is replaced, even a stem that isn't on the sheet, since it looks just like an earlier mix.

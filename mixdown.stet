@@ -108,7 +108,7 @@ pub fn render(
   claim if fails Problem(refusal) { is_true(refusal, stems, output, sheet_name) }
   claim if fails io.Error(error) { reasons.is_read_error(error) or Writable.save_with failed _ }
 
-  // The stems are checked for changes after the last read, and before the old mix is replaced.
+  // The inputs are checked for changes after the last read, and before the old mix is replaced.
   claim if succeeds {
     any Session.open(_, _) returned opened {
       any Session.check_unchanged(checked, folder) returned _ {
@@ -168,9 +168,7 @@ spec fn is_true(refusal: Problem, stems: Readable, output: Output, sheet_name: S
             and opened.is_input(existing)
         }
       }
-    :changed(_) => any Session.open(_, _) returned opened {
-      any source in opened.sources { reasons.is_change(refusal, source, stems) }
-    }
+    :changed(_) => any Session.open(_, _) returned opened { opened.is_change(refusal, stems) }
     else => reasons.is_in_folder(refusal, stems, sheet_name)
   }
 }

@@ -236,7 +236,7 @@ test "a sheet that's saved again under the output's name isn't replaced" {
   })
 
   expect Fs.files.get("mix.sheet") == text
-  expect message == "mix.sheet changed during the render"
+  expect message == "the file mix.sheet changed during the render"
 }
 
 test "a sheet that's moved to the output's name isn't replaced" {
@@ -248,7 +248,7 @@ test "a sheet that's moved to the output's name isn't replaced" {
   })
 
   expect Fs.files.get("out.stem") == text
-  expect message == "mix.sheet changed during the render"
+  expect message == "the file mix.sheet changed during the render"
 }
 
 test "half of a sheet that's still being written isn't mixed" {
@@ -261,17 +261,24 @@ test "half of a sheet that's still being written isn't mixed" {
   })
 
   expect has_old_mix()
-  expect message == "mix.sheet changed during the render"
+  expect message == "the file mix.sheet changed during the render"
 }
 
 type Change = saved_again | grown | moved_to_output
 
+// A grant's saves and renames wait for the disk, and the render would get ahead of them.
+fn rename_now(from: Str, to: Str) {
+  expect Fs.rename(:path("./{from}"), :path("./{to}")) is :done
+}
+
 fn make_change(change: Change, name: Str, output_name: Str) {
-  folder = grants.fake_folder()
   match change {
-    :saved_again => folder.save(name, folder.readable.read(name))
-    :grown => folder.append(name, "\n")
-    :moved_to_output => folder.rename(name, output_name)
+    :saved_again => {
+      Fs.write_file("new copy", Fs.files[name])
+      rename_now("new copy", name)
+    }
+    :grown => grants.fake_folder().append(name, "\n")
+    :moved_to_output => rename_now(name, output_name)
   }
 }
 
@@ -283,7 +290,9 @@ test "whichever input changes, and whenever, the render is refused and replaces 
   name = each("mix.sheet", "voice.stem", "music.stem")
   change = each(Change.all)
   output_name = if change is :moved_to_output { "out.stem" } else { each("out.stem", name) }
-  reads = each(2..=5)
+
+  // A render onto an input is refused once the headers are read, so it has no later reads.
+  reads = if output_name == name { 2 } else { each(2..=5) }
   var expected = copy Fs.files
   if change is :grown { expected[name].push('\n') }
   if change is :moved_to_output {
@@ -301,5 +310,5 @@ test "whichever input changes, and whenever, the render is refused and replaces 
 test "a refusal's message gives its details" {
   over_cap = Problem.over_cap(OverCap { needed_bytes: 37, max_bytes: 36 })
   expect "{over_cap}" == "the mix needs 37 bytes, and its cap is 36"
-  expect "{Problem.changed("a.stem")}" == "the stem a.stem changed while it was being mixed"
+  expect "{Problem.changed("a.stem")}" == "the file a.stem changed during the render"
 }

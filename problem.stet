@@ -28,7 +28,7 @@ Problem is Shown {
       :bad_stem(bad) => "can't use {bad.name}: {bad.flaw}"
       :different_rate(odd) => "can't use {odd.name}: it's at {odd.sample_rate} Hz, and the first stem is at {odd.expected} Hz"
       :not_a_file(name) => "can't use {name}: it isn't a regular file"
-      :changed(name) => "the stem {name} changed while it was being mixed"
+      :changed(name) => "the file {name} changed during the render"
       :over_cap(over) => "the mix needs {over.needed_bytes} bytes, and its cap is {over.max_bytes}"
       :output_is_input(name) => "the output {name} is the mix sheet or one of its stems"
     }

@@ -73,12 +73,12 @@ spec fn is_irregular(folder: Readable, name: Str) -> Bool {
 pub spec fn is_change(problem: Problem, source: Source, folder: Readable) -> Bool {
   problem is :changed(name)
     and name == source.name
-    and (has_new_stat(source, folder) or is_cut_short(source, folder))
+    and (has_new_stat(folder, name, source.stat) or is_cut_short(source, folder))
 }
 
-spec fn has_new_stat(source: Source, folder: Readable) -> Bool {
+pub spec fn has_new_stat(folder: Readable, name: Str, first: io.Stat) -> Bool {
   any Readable.stat(asked, path) returned found {
-    identical(asked, folder) and path == source.name and found != source.stat
+    identical(asked, folder) and path == name and found != first
   }
 }
 

@@ -31,7 +31,10 @@ pub fn Session.open(folder: Readable, sheet_name: Str) -> Session fails Problem 
     any sheet.parse(_) returned entries { are_listed(result.sources, entries) }
   }
 
-  claim if succeeds { result.sheet_name == sheet_name and has_stat(folder, sheet_name, result.sheet_stat) }
+  claim if succeeds {
+    result.sheet_name == sheet_name and has_stat(folder, sheet_name, result.sheet_stat)
+  }
+
   claim if succeeds {
     every source in result.sources { source.is_from(folder) }
   }
@@ -119,21 +122,19 @@ pub fn Source.read(self, folder: Readable, start: Length, end: Length) -> List<S
   stem.decode_samples(bytes)
 }
 
-// Each read opens its stem by name, so one that was exported again midway would be spliced in.
+// A stem that was exported again midway would be spliced in, and a sheet that was still being
+// written would be missing its end. Either one might also be under the output's name by now.
 pub fn Session.check_unchanged(self, folder: Readable) fails Problem | io.Error {
-  claim if succeeds {
-    every source in @sources { has_stat(folder, source.name, source.stat) }
-  }
-
-  claim if fails Problem(problem) {
-    any source in @sources { reasons.is_change(problem, source, folder) }
-  }
-
+  claim if succeeds { @is_unchanged(folder) }
+  claim if fails Problem(problem) { @is_change(problem, folder) }
   claim if fails io.Error(error) { reasons.is_read_error(error) }
 
-  for source in @sources {
-    if folder.stat(source.name) != source.stat { fail Problem.changed(source.name) }
-  }
+  check_file(folder, @sheet_name, @sheet_stat)
+  for source in @sources { check_file(folder, source.name, source.stat) }
+}
+
+fn check_file(folder: Readable, name: Str, first: io.Stat) fails Problem | io.Error {
+  if folder.stat(name) != first { fail Problem.changed(name) }
 }
 
 // The claims above are written in these terms.
@@ -149,6 +150,14 @@ pub spec fn has_stat(folder: Readable, name: Str, stat: io.Stat?) -> Bool {
 pub spec fn Session.is_unchanged(self, folder: Readable) -> Bool {
   has_stat(folder, @sheet_name, @sheet_stat)
     and every source in @sources { has_stat(folder, source.name, source.stat) }
+}
+
+// Whether the problem is that the sheet or a stem has changed, and it really has.
+pub spec fn Session.is_change(self, problem: Problem, folder: Readable) -> Bool {
+  (problem is :changed(name)
+      and name == @sheet_name
+      and reasons.has_new_stat(folder, name, @sheet_stat))
+    or any source in @sources { reasons.is_change(problem, source, folder) }
 }
 
 pub spec fn Session.is_input(self, stat: io.Stat) -> Bool {

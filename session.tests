@@ -88,25 +88,25 @@ type Change = resized | retimed | replaced | removed
 // Each change but the last alters just one of a file's size, time and identity.
 fn make_change(change: Change, name: Str) {
   folder = grants.fake_folder()
-  before = folder.readable.stat(name) else panic("the stem is there")
+  before = folder.readable.stat(name) else panic("the file is there")
   match change {
     :resized => folder.append(name, [0, 0, 0])
     :retimed => {
       Disk.time += 1_000_000_000
       folder.with_open(name, f: file => file.write_at(16, [9]))
     }
-    :replaced => folder.save(name, stem_file([9]))
+    :replaced => folder.save(name, List.filled(before.size, u8(9)))
     :removed => folder.remove(name)
   }
 
   if change is :resized | :replaced { folder.set_times(name, before.modified, before.modified) }
 }
 
-test "any kind of change to any stem on the sheet is noticed" {
+test "any kind of change to the sheet or any stem on it is noticed" {
   names = ["a.stem", "b.stem", "c.stem"]
   for name in names { Fs.write_file(name, stem_file([1])) }
   session = open_with(names.map(name => "stem {name} gain 1").join("\n"))
-  changed = names[each(0..3)]
+  changed = each("mix.sheet", "a.stem", "b.stem", "c.stem")
   make_change(each(Change.all), changed)
   expect session.check_unchanged(grants.fake_folder().readable) fails Problem.changed(name)
     and name == changed
