@@ -307,6 +307,24 @@ test "whichever input changes, and whenever, the render is refused and replaces 
   expect message is not none and Fs.files == expected
 }
 
+// Puts another take under a stem's name after one read, and the first take back after a later one.
+fn swap_for_a_while(name: Str, from_read: Int, to_read: Int) {
+  Fs.write_file("other take", stem_file(List.filled(40, Sample(-1))))
+  wait_for_reads(from_read)
+  rename_now(name, "first take")
+  rename_now("other take", name)
+  wait_for_reads(to_read)
+  rename_now("first take", name)
+}
+
+test "a take that's swapped in and out again during the render isn't spliced in" {
+  write_tracks([steady(unity, List.filled(40, Sample(1)))])
+  Fs.write_file("out.stem", "old")
+  message = refusal_during("out.stem", () => swap_for_a_while("0.stem", 4, 7))
+  expect has_old_mix()
+  expect message == "the file 0.stem changed during the render"
+}
+
 test "a refusal's message gives its details" {
   over_cap = Problem.over_cap(OverCap { needed_bytes: 37, max_bytes: 36 })
   expect "{over_cap}" == "the mix needs 37 bytes, and its cap is 36"
