@@ -220,7 +220,11 @@ test "a stem that's replaced during the render isn't spliced in" {
 // Renders while `change` is made, and returns the refusal's message, or none if there wasn't one.
 fn refusal_during(output_name: Str, change: concurrent fn() fails io.Error) -> Text? {
   (message, _) = tasks.all(() => {
-    _ = render_to(output_name) catch e { return some("{e}") }
+    _ = render_to(output_name) catch e {
+      tasks.cancel_siblings()  // There will be no more reads to wait for.
+      return some("{e}")
+    }
+
     none
   }, change)
 
@@ -323,6 +327,23 @@ test "a take that's swapped in and out again during the render isn't spliced in"
   message = refusal_during("out.stem", () => swap_for_a_while("0.stem", 4, 7))
   expect has_old_mix()
   expect message == "the file 0.stem changed during the render"
+}
+
+// The render takes ten reads, and the first two are of the headers.
+test "no swap of either stem gets into the mix, whenever it starts and however short it is" {
+  write_tracks(List.filled(2, steady(unity, List.filled(16, Sample(1)))))
+  Fs.write_file("out.stem", "old")
+  index = each(0..2)
+  from_read = each(2..10)
+  to_read = each(from_read + 1..=10)
+  message = refusal_during("out.stem", () => swap_for_a_while("{index}.stem", from_read, to_read))
+
+  // A swap that's over before its stem is next read does no harm.
+  if message is none {
+    expect Fs.files.get("out.stem") == stem_file(List.filled(16, Sample(2)))
+  } else {
+    expect message == "the file {index}.stem changed during the render" and has_old_mix()
+  }
 }
 
 test "a refusal's message gives its details" {

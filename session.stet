@@ -114,6 +114,11 @@ pub fn Source.read(self, folder: Readable, start: Length, end: Length) -> List<S
     result.size == min(end, @header.length) - min(start, @header.length)
   }
 
+  // Samples are only given out if the name still had the stem's own file once they were read.
+  claim if succeeds {
+    after Readable.read_bytes_at(_, _, _, _) returned _ { has_stat(folder, @name, @stat) }
+  }
+
   count = min(end, @header.length) - start
   if count <= 0 { return [] }
   size = count * stem.sample_size
