@@ -24,6 +24,6 @@
 - A sheet that has no stems, or gives the same name twice, is refused. A stem with no samples is fine.
 - A sheet is UTF-8, and may have a byte order mark and CR LF line ends. A stem's name may lead into a subfolder, but not out of the folder.
 - The sheet, the stems and the output have to be regular files, and not symbolic links or pipes.
-- A changed stem or sheet is noticed by its size, its time and its identity, so an edit that keeps all three is missed.
+- A changed stem or sheet is noticed by its size, its time and its identity, so an edit that keeps all three is missed. A stem is checked before and after each block that's read from it, so another file that comes and goes during that one read is missed too.
 - The sheet and the stems are last checked once the whole mix is written. An input that's moved to the output's name after that, while the mix is being synced to the disk, is replaced.
 - Any other file that has the output's name is replaced, even a stem that isn't on the sheet, since it looks just like an earlier mix.

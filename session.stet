@@ -114,7 +114,8 @@ pub fn Source.read(self, folder: Readable, start: Length, end: Length) -> List<S
     result.size == min(end, @header.length) - min(start, @header.length)
   }
 
-  // Samples are only given out if the name still had the stem's own file once they were read.
+  // Samples are only given out if the name had the stem's own file before and after they were read.
+  claim before Readable.read_bytes_at(_, _, _, _) { has_stat(folder, @name, @stat) }
   claim if succeeds {
     after Readable.read_bytes_at(_, _, _, _) returned _ { has_stat(folder, @name, @stat) }
   }
@@ -122,13 +123,17 @@ pub fn Source.read(self, folder: Readable, start: Length, end: Length) -> List<S
   count = min(end, @header.length) - start
   if count <= 0 { return [] }
   size = count * stem.sample_size
+
+  // Each read opens the stem by name, and another take may be there for just a while.
+  check_file(folder, @name, @stat)
   bytes = folder.read_bytes_at(@name, stem.offset_of(start), size)
   if bytes.size != size { fail Problem.changed(@name) }
+  check_file(folder, @name, @stat)
   stem.decode_samples(bytes)
 }
 
-// A stem that was exported again midway would be spliced in, and a sheet that was still being
-// written would be missing its end. Either one might also be under the output's name by now.
+// A sheet that was still being written would be missing its end, and any input that has been saved
+// again or moved might be under the output's name by now.
 pub fn Session.check_unchanged(self, folder: Readable) fails Problem | io.Error {
   claim if succeeds { @is_unchanged(folder) }
   claim if fails Problem(problem) { @is_change(problem, folder) }
