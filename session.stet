@@ -42,8 +42,7 @@ pub fn Session.open(folder: Readable, sheet_name: Str) -> Session fails Problem 
   claim if fails Problem(problem) { reasons.is_in_folder(problem, folder, sheet_name) }
   claim if fails io.Error(error) { reasons.is_read_error(error) }
 
-  sheet_stat = stat_file(folder, sheet_name)
-  text = folder.read_text(sheet_name)
+  (sheet_stat, text) = read_sheet(folder, sheet_name)
   entries = sheet.parse(text) catch bad { fail Problem.bad_sheet(bad) }
   sources = entries.map(entry => open_source(folder, entry))
   prove are_listed(sources, entries)
@@ -58,6 +57,14 @@ pub fn Session.open(folder: Readable, sheet_name: Str) -> Session fails Problem 
   Session { sheet_name, sheet_stat, sources }
 }
 
+fn read_sheet(folder: Readable, name: Str) -> (io.Stat, Text) fails Problem | io.Error {
+  // Details from after the read could be those of a newer sheet than the text's.
+  claim before Readable.stat(_, _) { Readable.read_text never called }
+
+  stat = stat_file(folder, name)
+  (stat, folder.read_text(name))
+}
+
 fn open_source(folder: Readable, entry: sheet.Entry) -> Source fails Problem | io.Error {
   claim if succeeds {
     result.name == entry.name and result.envelope == entry.envelope and result.is_from(folder)
@@ -65,6 +72,9 @@ fn open_source(folder: Readable, entry: sheet.Entry) -> Source fails Problem | i
 
   claim if fails Problem(problem) { reasons.is_in_file(problem, folder, entry.name) }
   claim if fails io.Error(error) { reasons.is_read_error(error) }
+
+  // Details from after the read could be those of a newer file than the header's.
+  claim before Readable.stat(_, _) { Readable.read_bytes_at never called }
 
   stat = stat_file(folder, entry.name)
   bytes = folder.read_bytes_at(entry.name, 0, stem.header_size)
