@@ -4,6 +4,11 @@
 - **Are stems mono?** SPEC.md speaks of samples and gains, and never of channels or panning, so a stem and the mix have one channel. A stereo session takes two renders.
 - **Is a gain a factor, or decibels?** It's a factor here, so 0 is silence, and a ramp is a straight line in amplitude.
 - **Does a stem that's in the folder but not on the sheet belong in the mix?** It's left out here, and doesn't count toward the length, so a folder can keep spare takes and earlier mixes.
+- **Should a ramp under a commented-out stem be refused?** It goes to the stem above here, so putting `#` before just the music's `stem` line ducks the voice instead, without a warning. Having each ramp name its stem would stop that, but would change the format.
+- **May the output replace a stem that isn't on the sheet?** It does here, like any other file of that name, since a spare take looks just like an earlier mix. So a wrong name can lose a take. The caller could instead have to ask for a file to be replaced.
+- **Is it acceptable that rule 7 has a last-moment gap?** The sheet and the stems are last checked once the whole mix is written. One that's moved to the output's name after that, while the mix is being synced to the disk, is replaced. A grant's save can't check and replace in one step, so only a separate folder for the output keeps clear of this.
+- **Does a limit on the caller's grant count as the cap?** Only `max_bytes` does here, since a grant doesn't tell its limit. A mix that's over a lower limit on the grant fails midway with an `io.Error`, and the old mix is kept.
+- **Should one file under two names be refused?** It's mixed twice here, as with a hard link or a linked subfolder, since that may be meant.
 
 ## Rules that must always hold
 1. The block size never changes the mix. It's the one that I'd get a sample at a time, on any machine, even where a ramp crosses a block boundary.
@@ -24,6 +29,6 @@
 - A sheet that has no stems, or gives the same name twice, is refused. A stem with no samples is fine.
 - A sheet is UTF-8, and may have a byte order mark and CR LF line ends. A stem's name may lead into a subfolder, but not out of the folder.
 - The sheet, the stems and the output have to be regular files, and not symbolic links or pipes.
+- Saving the sheet during a render fails that render, since the sheet may have been read half-written.
 - A changed stem or sheet is noticed by its size, its time and its identity, so an edit that keeps all three is missed. A stem is checked before and after each block that's read from it, so another file that comes and goes during that one read is missed too.
-- The sheet and the stems are last checked once the whole mix is written. An input that's moved to the output's name after that, while the mix is being synced to the disk, is replaced.
-- Any other file that has the output's name is replaced, even a stem that isn't on the sheet, since it looks just like an earlier mix.
+- A render that's killed may leave a hidden, unfinished file beside the output. The next render to that name removes it.

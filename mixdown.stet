@@ -134,7 +134,7 @@ pub fn render(
   var levels = Levels {}
   output.folder.save_with(output.name, write => {
     // The save only goes through if this succeeds. By then the sheet and the stems are still the
-    // files that the output was compared with, under their own names, so it replaces none of them.
+    // files that the output was compared with, and are still under their own names.
     claim if succeeds {
       after bounce.write_mix(_, _, _, _) returned _ { session.is_unchanged(stems) }
     }
