@@ -351,3 +351,74 @@ test "a refusal's message gives its details" {
   expect "{over_cap}" == "the mix needs 37 bytes, and its cap is 36"
   expect "{Problem.changed("a.stem")}" == "the file a.stem changed during the render"
 }
+
+fn write_three_stems(sheet_text: Str) {
+  Fs.write_file("voice.stem", stem_file([1000, 1000, 1000, 1000]))
+  Fs.write_file("music.stem", stem_file([200, 200, 200, 200]))
+  Fs.write_file("sting.stem", stem_file([40, 40, 40, 40]))
+  Fs.write_file("mix.sheet", sheet_text)
+  Fs.write_file("out.stem", "old")
+}
+
+test "a ramp under a commented-out stem is refused, and the old mix is kept" {
+  (text, line) = each(
+    ("stem voice.stem gain 1\n# stem music.stem gain 1\n  ramp 0..2 to 0", 3),
+    (
+      "stem voice.stem gain 1\n  ##stem music.stem gain 1 (too busy)\n\n# fade out\n  ramp 0..2 to 0",
+      5,
+    ),
+    // These two aren't reported as an overlap, or as a ramp with no stem.
+    ("stem voice.stem gain 1\n  ramp 0..4 to 0\n# stem music.stem gain 1\n  ramp 0..2 to 0", 4),
+    ("# stem music.stem gain 1\n  ramp 0..2 to 0\nstem voice.stem gain 1", 2),
+  )
+
+  write_three_stems(text)
+  expect render_to("out.stem") fails Problem(refusal)
+    and "{refusal}" == "line {line} of the mix sheet: the ramp is under a stem that's commented out"
+
+  expect has_old_mix() and Disk.changes_tried == 0
+}
+
+test "a ramp that's wrong in itself is reported as that, even under a commented-out stem" {
+  write_three_stems("stem voice.stem gain 1\n# stem music.stem gain 1\n  ramp 2..0 to 0")
+  expect render_to("out.stem") fails Problem(refusal)
+    and "{refusal}" == "line 3 of the mix sheet: the ramp ends before it starts"
+
+  expect has_old_mix() and Disk.changes_tried == 0
+}
+
+test "a stem that's commented out with its ramps is left out" {
+  write_three_stems("""
+    stem voice.stem gain 1
+      ramp 0..4 to 0
+    # stem music.stem gain 1
+    #   ramp 0..2 to 0
+    """)
+
+  _ = render_to("out.stem")
+  expect Fs.files.get("out.stem") == stem_file([1000, 750, 500, 250])
+}
+
+test "the stem after a commented-out one has its own ramps" {
+  write_three_stems("""
+    stem voice.stem gain 1
+    # stem sting.stem gain 1
+    stem music.stem gain 1
+      ramp 0..2 to 0
+    """)
+
+  _ = render_to("out.stem")
+  expect Fs.files.get("out.stem") == stem_file([1200, 1100, 1000, 1000])
+}
+
+test "a comment that only speaks of a stem doesn't part a ramp from its own" {
+  write_three_stems("""
+    stem voice.stem gain 1
+    # stem levels are by ear
+    # the stem needs less gain here
+      ramp 0..2 to 0
+    """)
+
+  _ = render_to("out.stem")
+  expect Fs.files.get("out.stem") == stem_file([1000, 500, 0, 0])
+}
