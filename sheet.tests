@@ -93,3 +93,60 @@ test "any earlier stem's name is refused a second time" (sketches: List<Sketch>)
       and found == BadLine { line: lines.size + 1, mistake: :repeated_stem }
   }
 }
+
+// What may be put before a line to comment it out. The last ends in a no-break space.
+const comment_marks: List<Text> = ["#", "# ", "  ##", "\t#\t", "# # ", "#\u{a0}"]
+
+test "commenting out a stem's line changes no other stem" (sketches: List<Sketch>) {
+  entries = entries_of(sketches.first_items(5))
+  for muted, entry in entries {
+    above = lines_of(entries[..muted])
+    for mark in comment_marks {
+      var lines = lines_of(entries)
+      lines[above.size] = "{mark}{lines[above.size]}"
+      if entry.envelope.ramps.is_empty() {
+        expect parse(lines.join("\n")) == entries.filter(other => other != entry)
+      } else {
+        expect parse(lines.join("\n")) fails found and found.line == above.size + 2
+      }
+    }
+  }
+}
+
+type Edit = keep | comment_out | add_blank_line | add_note
+
+// Adds a line to a sheet with one of the edits made to it. Returns whether the line still counts.
+fn write_line(edit lines: List<Text>, line: Str, edits: [Edit]) -> Bool {
+  chosen = if edits.is_empty() { Edit.keep } else { edits[lines.size % edits.size] }
+  if chosen is :add_blank_line { lines.push("") }
+  if chosen is :add_note { lines.push("# less gain on this stem") }
+  mark = if chosen is :comment_out { comment_marks[lines.size % comment_marks.size] } else { "" }
+  lines.push("{mark}{line}")
+  chosen is not :comment_out
+}
+
+test "whichever lines are commented out, a ramp goes to its own stem or is refused" (
+  sketches: List<Sketch>,
+  edits: List<Edit>,
+) {
+  var lines = List<Text>(), kept = List<Entry>(), stray_lines = List<Int>()
+  for entry in entries_of(sketches) {
+    written = lines_of([entry])
+    has_stem = write_line(edit lines, written[0], edits)
+    var envelope = Envelope.new(entry.envelope.initial)
+    for index, ramp in entry.envelope.ramps {
+      if write_line(edit lines, written[index + 1], edits) {
+        expect envelope.add(ramp)
+        if not has_stem { stray_lines.push(lines.size) }
+      }
+    }
+
+    if has_stem { kept.push(Entry { name: entry.name, envelope }) }
+  }
+
+  if stray_lines.first() is some(line) {
+    expect parse(lines.join("\n")) fails found and found.line == line
+  } else {
+    expect parse(lines.join("\n")) == kept
+  }
+}
