@@ -4,7 +4,6 @@
 - **Are stems mono?** SPEC.md speaks of samples and gains, and never of channels or panning, so a stem and the mix have one channel. A stereo session takes two renders.
 - **Is a gain a factor, or decibels?** It's a factor here, so 0 is silence, and a ramp is a straight line in amplitude.
 - **Does a stem that's in the folder but not on the sheet belong in the mix?** It's left out here, and doesn't count toward the length, so a folder can keep spare takes and earlier mixes.
-- **Should a ramp under a commented-out stem be refused?** It goes to the stem above here, so putting `#` before just the music's `stem` line ducks the voice instead, without a warning. Having each ramp name its stem would stop that, but would change the format.
 - **May the output replace a stem that isn't on the sheet?** It does here, like any other file of that name, since a spare take looks just like an earlier mix. So a wrong name can lose a take. The caller could instead have to ask for a file to be replaced.
 - **Is it acceptable that rule 7 has a last-moment gap?** The sheet and the stems are last checked once the whole mix is written. One that's moved to the output's name after that, while the mix is being synced to the disk, is replaced. A grant's save can't check and replace in one step, so only a separate folder for the output keeps clear of this.
 - **Does a limit on the caller's grant count as the cap?** Only `max_bytes` does here, since a grant doesn't tell its limit. A mix that's over a lower limit on the grant fails midway with an `io.Error`, and the old mix is kept.
@@ -20,6 +19,8 @@
 7. A render changes nothing but the output file. It never replaces my sheet or a stem that's on it, and never leaves half a mix.
 8. Stems at different sample rates are never mixed, and nor is a stem or a sheet that's seen to change during the render.
 9. A mix is refused only for a reason that's true. One that fits its cap is never refused as over it.
+10. Commenting out one stem's line never changes the gain of another stem. Either the others play as they did, or the sheet is refused.
+11. A sheet that's refused leaves the old mix as it was.
 
 ## Other rules
 - The stems are summed exactly and rounded once, with a half going up. There's no dither. Only that sum can clip, so loud stems that cancel out don't.

@@ -1,9 +1,10 @@
-// Reads a mix sheet. A ramp belongs to the stem above it.
+// Reads a mix sheet. A ramp belongs to the stem above it, and is refused if that's commented out.
 //
 //     # The music ducks under the voice.
 //     stem host voice.stem gain 1
 //     stem music.stem gain 0.8
 //       ramp 48000..96000 to 0.25
+import unicode
 import ./envelope { Envelope, Ramp }
 import ./fixed { Gain, max_gain, parse_gain, unity }
 import ./track { max_tracks }
@@ -20,6 +21,7 @@ pub type Mistake =
   | ramp_without_stem
   | repeated_stem
   | too_many_stems
+  | ramp_under_commented_stem
 
 Mistake is Shown {
   fn text(self) -> LogLine {
@@ -32,6 +34,7 @@ Mistake is Shown {
       :ramp_without_stem => "the ramp has no stem above it"
       :repeated_stem => "the stem is already on the sheet"
       :too_many_stems => "a mix can have at most {max_tracks} stems"
+      :ramp_under_commented_stem => "the ramp is under a stem that's commented out"
     }
   }
 }
@@ -42,11 +45,13 @@ pub data BadLine { line: Int, mistake: Mistake }
 pub fn parse(text: Str) -> List<Entry> fails BadLine {
   claim if succeeds { result.size <= max_tracks and has_no_repeats(result) }
 
-  var entries = List<Entry>()
+  var entries = List<Entry>(), is_under_commented_stem = false
 
   // Some editors begin a text file with a byte order mark.
   for index, line in text.trim_prefix("\u{feff}").lines() {
-    add_line(edit entries, line.trim()) catch mistake { fail BadLine { line: index + 1, mistake } }
+    add_line(edit entries, edit is_under_commented_stem, line.trim()) catch mistake {
+      fail BadLine { line: index + 1, mistake }
+    }
   }
 
   entries
@@ -59,9 +64,11 @@ spec fn has_no_repeats(entries: [Entry]) -> Bool {
   }
 }
 
-fn add_line(edit entries: List<Entry>, line: Str) fails Mistake {
+fn add_line(edit entries: List<Entry>, edit is_under_commented_stem: Bool, line: Str)
+    fails Mistake {
   claim if has_no_repeats(old entries) { has_no_repeats(entries) }
 
+  if is_commented_stem(line) { is_under_commented_stem = true }
   if line.is_empty() or line.starts_with("#") { return }
   match line.words().list() {
     ["stem", _, .., "gain", gain] => {
@@ -70,14 +77,23 @@ fn add_line(edit entries: List<Entry>, line: Str) fails Mistake {
       if entries.any(entry => entry.name == name) { fail :repeated_stem }
       if entries.size >= max_tracks { fail :too_many_stems }
       entries.push(Entry { name, envelope: Envelope.new(read_gain(gain)) })
+      is_under_commented_stem = false
     }
     ["ramp", range, "to", target] => {
       ramp = read_ramp(range, target)
+      if is_under_commented_stem { fail :ramp_under_commented_stem }
       edit entry = entries.last() else fail :ramp_without_stem
       if not entry.envelope.add(ramp) { fail :overlapping_ramp }
     }
     else => fail :unknown_line
   }
+}
+
+// This is looser than a stem's line, since whoever comments one out may add a note to its end.
+fn is_commented_stem(line: Str) -> Bool {
+  if not line.starts_with("#") { return false }
+  (_, comment) = unicode.split_prefix_where(line, c => c == '#' or c.is_space())
+  comment.words().first() == "stem" and comment.words().has("gain")
 }
 
 fn read_ramp(range: Str, target: Str) -> Ramp fails Mistake {

@@ -50,10 +50,49 @@ test "a mistake is reported with its line" {
 
   expect parse("stem a gain 1\nramp 10..20 to 0\n\n{line}") fails found
     and found == BadLine { line: 4, mistake }
+
+  // A commented-out stem only takes the place of an overlap.
+  expected = if mistake is :overlapping_ramp { Mistake.ramp_under_commented_stem } else { mistake }
+  expect parse("stem a gain 1\nramp 10..20 to 0\n# stem c gain 1\n{line}") fails below
+    and below == BadLine { line: 4, mistake: expected }
 }
 
 test "a ramp needs a stem" {
   expect parse("ramp 1..2 to 0") fails BadLine { line: 1, mistake: :ramp_without_stem }
+}
+
+test "a comment is a commented-out stem if its first word is stem, and a later one is gain" {
+  comment = each(
+    "#stem b gain 1",
+    "\t# ## \tstem\tb\tgain\t1\r",
+    "#\u{3000}#\u{a0}stem b gain 1",
+    "# stem take #2 gain 1 # too busy",
+    "# stem b gain -6",
+    "# stem gain",
+  )
+
+  expect parse("stem a gain 1\n{comment}\nramp 1..2 to 0\nramp 3..4 to 1") fails BadLine {
+    line: 3,
+    mistake: :ramp_under_commented_stem,
+  }
+}
+
+test "any other comment makes no difference" {
+  comment = each(
+    "#",
+    "# stem",
+    "# gain stem",
+    "# stems gain 1",
+    "# stem# b gain 1",
+    "# Stem b gain 1",
+    "# stem b Gain 1",
+    "# stem b again",
+    "# stem b gain: 1",
+    "# muted: stem b gain 1",
+    "# ramp 0..9 to 1",
+  )
+
+  expect parse("stem a gain 1\n{comment}\nramp 1..2 to 0") == parse("stem a gain 1\nramp 1..2 to 0")
 }
 
 test "a sheet has as many stems as a sum has room for" {
@@ -80,9 +119,12 @@ fn lines_of(entries: [Entry]) -> List<Text> {
 
 test "a sheet reads back as it was written, in any layout" (sketches: List<Sketch>) {
   entries = entries_of(sketches)
-  for gap in ["\n", "\r\n", " \n\n\t", "\n  # stem take gain 1\n"] {
+  for gap in ["\n", "\r\n", " \n\n\t", "\n  # stem take is too loud\n"] {
     expect parse(lines_of(entries).join(gap)) == entries
   }
+
+  blocks = entries.map(entry => lines_of([entry]).join("\n"))
+  expect parse(blocks.join("\n  # stem take gain 1\n")) == entries
 }
 
 test "any earlier stem's name is refused a second time" (sketches: List<Sketch>) {
@@ -107,7 +149,8 @@ test "commenting out a stem's line changes no other stem" (sketches: List<Sketch
       if entry.envelope.ramps.is_empty() {
         expect parse(lines.join("\n")) == entries.filter(other => other != entry)
       } else {
-        expect parse(lines.join("\n")) fails found and found.line == above.size + 2
+        expect parse(lines.join("\n")) fails found
+          and found == BadLine { line: above.size + 2, mistake: :ramp_under_commented_stem }
       }
     }
   }
@@ -145,7 +188,8 @@ test "whichever lines are commented out, a ramp goes to its own stem or is refus
   }
 
   if stray_lines.first() is some(line) {
-    expect parse(lines.join("\n")) fails found and found.line == line
+    expect parse(lines.join("\n")) fails found
+      and found == BadLine { line, mistake: :ramp_under_commented_stem }
   } else {
     expect parse(lines.join("\n")) == kept
   }
