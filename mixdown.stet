@@ -90,6 +90,11 @@ pub fn render(
 
   claim if succeeds { Writable.save_with returned _ }
 
+  // A sheet that's refused leaves the old mix as it was.
+  claim if fails Problem(refusal) and refusal is :bad_sheet(_) | :no_stems {
+    Writable.save_with never called
+  }
+
   // No write passes the cap, so the grant that Output.new narrowed has no cause to refuse one.
   claim before bounce.write_piece(written, more, _) { written.size + more.size <= output.max_bytes }
 

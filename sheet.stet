@@ -45,16 +45,49 @@ pub data BadLine { line: Int, mistake: Mistake }
 pub fn parse(text: Str) -> List<Entry> fails BadLine {
   claim if succeeds { result.size <= max_tracks and has_no_repeats(result) }
 
+  // No ramp is taken from under a commented-out stem, and no other line is refused as one.
+  claim if succeeds {
+    every index in 0..lines_in(text).size { not is_stray_ramp(lines_in(text), index) }
+  }
+
+  claim if fails BadLine(bad) and bad.mistake is :ramp_under_commented_stem {
+    is_stray_ramp(lines_in(text), bad.line - 1)
+  }
+
   var entries = List<Entry>(), is_under_commented_stem = false
 
-  // Some editors begin a text file with a byte order mark.
-  for index, line in text.trim_prefix("\u{feff}").lines() {
+  lines = lines_in(text)
+  for index, line in lines {
+    invariant is_under_commented_stem == follows_commented_stem(lines, index)
+    invariant every earlier in 0..index { not is_stray_ramp(lines, earlier) }
+
     add_line(edit entries, edit is_under_commented_stem, line.trim()) catch mistake {
       fail BadLine { line: index + 1, mistake }
     }
   }
 
   entries
+}
+
+// Some editors begin a text file with a byte order mark.
+fn lines_in(text: Str) -> List<Str> { text.trim_prefix("\u{feff}").lines() }
+
+spec fn is_stray_ramp(lines: [Str], index: Int) -> Bool {
+  0 <= index < lines.size
+    and begins_with(lines[index], "ramp")
+    and follows_commented_stem(lines, index)
+}
+
+// Whether there's a commented-out stem above this line, with no real stem between the two.
+spec fn follows_commented_stem(lines: [Str], index: Int) -> Bool {
+  0 <= index <= lines.size and any above in 0..index {
+    is_commented_stem(lines[above].trim())
+      and every between in above + 1..index { not begins_with(lines[between], "stem") }
+  }
+}
+
+spec fn begins_with(line: Str, word: Str) -> Bool {
+  line.trim().words().list() is [first, ..] and first == word
 }
 
 // A name that came twice would have its stem mixed in twice.
