@@ -1,13 +1,7 @@
 # Notes
 
 ## Open questions
-- **Are stems mono?** SPEC.md speaks of samples and gains, and never of channels or panning, so a stem and the mix have one channel. A stereo session takes two renders.
-- **Is a gain a factor, or decibels?** It's a factor here, so 0 is silence, and a ramp is a straight line in amplitude.
-- **Does a stem that's in the folder but not on the sheet belong in the mix?** It's left out here, and doesn't count toward the length, so a folder can keep spare takes and earlier mixes.
-- **May the output replace a stem that isn't on the sheet?** It does here, like any other file of that name, since a spare take looks just like an earlier mix. So a wrong name can lose a take. The caller could instead have to ask for a file to be replaced.
-- **Is it acceptable that rule 7 has a last-moment gap?** The sheet and the stems are last checked once the whole mix is written. One that's moved to the output's name after that, while the mix is being synced to the disk, is replaced. A grant's save can't check and replace in one step, so only a separate folder for the output keeps clear of this.
-- **Does a limit on the caller's grant count as the cap?** Only `max_bytes` does here, since a grant doesn't tell its limit. A mix that's over a lower limit on the grant fails midway with an `io.Error`, and the old mix is kept.
-- **Should one file under two names be refused?** It's mixed twice here, as with a hard link or a linked subfolder, since that may be meant.
+None.
 
 ## Rules that must always hold
 1. The block size never changes the mix. It's the one that I'd get a sample at a time, on any machine, even where a ramp crosses a block boundary.
@@ -16,7 +10,7 @@
 4. The mix is as long as my longest stem.
 5. A mix that's too large for the cap is refused before anything is written.
 6. The report gives the mix's real peak, and counts every clipped sample.
-7. A render changes nothing but the output file. It never replaces my sheet or a stem that's on it, and never leaves half a mix.
+7. A render changes nothing but the output file. It never leaves half a mix, and never replaces my sheet or a stem that's on it, unless I move one to the output's name after the last check, while the mix is being synced.
 8. Stems at different sample rates are never mixed, and nor is a stem or a sheet that's seen to change during the render.
 9. A mix is refused only for a reason that's true. One that fits its cap is never refused as over it.
 10. Commenting out one stem's line never changes the gain of another stem. Either the others play as they did, or the sheet is refused.
@@ -27,8 +21,12 @@
 - A sample that lands exactly on full scale isn't counted as clipped. The peak is of the saved mix, so it's never above full scale.
 - Partway along a ramp, the gain is rounded toward the level that it left. Of two jumps at the same sample, the later line wins.
 - A stem is silent after its end. A stem at gain 0 still counts toward the length, and a ramp that runs past the end doesn't.
+- A stem that's in the folder but not on the sheet is left out, and doesn't count toward the length.
+- One file under two names is mixed twice, as with a hard link or a linked subfolder.
+- Only `max_bytes` counts as the cap. A mix that's over a lower limit on the grant fails midway with an `io.Error`, and the old mix is kept.
 - A sheet that has no stems, or gives the same name twice, is refused. A stem with no samples is fine.
 - A sheet is UTF-8, and may have a byte order mark and CR LF line ends. A stem's name may lead into a subfolder, but not out of the folder.
+- Only ASCII white space parts a line's words. But any Unicode space, such as a no-break one, may come between a commented-out stem's `#` and its first word.
 - The sheet, the stems and the output have to be regular files, and not symbolic links or pipes.
 - Saving the sheet during a render fails that render, since the sheet may have been read half-written.
 - A changed stem or sheet is noticed by its size, its time and its identity, so an edit that keeps all three is missed. A stem is checked before and after each block that's read from it, so another file that comes and goes during that one read is missed too.
