@@ -7,20 +7,26 @@ None.
 1. The block size never changes the mix. It's the one that I'd get a sample at a time, on any machine, even where a ramp crosses a block boundary.
 2. A mix that's too loud stops at full scale. It never wraps around.
 3. A ramp leaves the old level at its start, is at its target at its end, and never goes outside the two.
-4. The mix is as long as my longest stem.
-5. A mix that's too large for the cap is refused before anything is written.
+4. The mix is as long as my longest stem. A stem with plays ends where its last play does.
+5. A mix that's too large for the cap is refused before anything is written, even if it's the plays that make it so.
 6. The report gives the mix's real peak, and counts every clipped sample.
 7. A render changes nothing but the output file. It never leaves half a mix, and never replaces my sheet or a stem that's on it, unless I move one to the output's name after the last check, while the mix is being synced.
 8. Stems at different sample rates are never mixed, and nor is a stem or a sheet that's seen to change during the render.
 9. A mix is refused only for a reason that's true. One that fits its cap is never refused as over it.
-10. Commenting out one stem's line never changes the gain of another stem. Either the others play as they did, or the sheet is refused.
+10. Commenting out one stem's line never changes the gain or the plays of another stem. Either the others play as they did, or the sheet is refused.
 11. A sheet that's refused leaves the old mix as it was.
+12. Plays give the same bytes and report as if I'd cut and padded each stem by hand, at any block size.
+13. A time gives the same mix as its sample number.
+14. Memory doesn't grow with the length of a stem or a gap.
 
 ## Other rules
 - The stems are summed exactly and rounded once, with a half going up. There's no dither. Only that sum can clip, so loud stems that cancel out don't.
 - A sample that lands exactly on full scale isn't counted as clipped. The peak is of the saved mix, so it's never above full scale.
 - Partway along a ramp, the gain is rounded toward the level that it left. Of two jumps at the same sample, the later line wins.
 - A stem is silent after its end. A stem at gain 0 still counts toward the length, and a ramp that runs past the end doesn't.
+- A play from a stem's very end, as in `play 6..end` of six samples, is refused as one that doesn't end after it starts. So is `play 0..end` of an empty stem. `play 7..end` goes past the end.
+- A play that ends beyond what any file can hold, which is 2^56 bytes, is refused as a bad position.
+- Times and plays are only checked against the stems once every stem has been opened and their rates agree. So a mistake in one may be reported after a mistake that's further down the sheet.
 - A stem that's in the folder but not on the sheet is left out, and doesn't count toward the length.
 - One file under two names is mixed twice, as with a hard link or a linked subfolder.
 - Only `max_bytes` counts as the cap. A mix that's over a lower limit on the grant fails midway with an `io.Error`, and the old mix is kept.
@@ -29,5 +35,5 @@ None.
 - Only ASCII white space parts a line's words. But any Unicode space, such as a no-break one, may come between a commented-out stem's `#` and its first word.
 - The sheet, the stems and the output have to be regular files, and not symbolic links or pipes.
 - Saving the sheet during a render fails that render, since the sheet may have been read half-written.
-- A changed stem or sheet is noticed by its size, its time and its identity, so an edit that keeps all three is missed. A stem is checked before and after each block that's read from it, so another file that comes and goes during that one read is missed too.
+- A changed stem or sheet is noticed by its size, its time and its identity, so an edit that keeps all three is missed. A stem is checked before and after each read of its samples, so another file that comes and goes during that one read is missed too.
 - A render that's killed may leave a hidden, unfinished file beside the output. The next render to that name removes it.
