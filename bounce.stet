@@ -35,7 +35,7 @@ pub fn write_mix(
   }
 
   claim if fails Problem(problem) {
-    any source in session.sources { reasons.is_change(problem, source, folder) }
+    any source in session.sources { reasons.is_change(problem, source.file, folder) }
   }
 
   claim if fails io.Error(error) {
@@ -105,7 +105,7 @@ fn sum_block(session: Session, folder: Readable, start: Length, end: Length) -> 
   }
 
   claim if fails Problem(problem) {
-    any source in session.sources { reasons.is_change(problem, source, folder) }
+    any source in session.sources { reasons.is_change(problem, source.file, folder) }
   }
 
   claim if fails io.Error(error) { reasons.is_read_error(error) }
@@ -121,7 +121,7 @@ fn sum_block(session: Session, folder: Readable, start: Length, end: Length) -> 
       }
     }
 
-    bus.add(source.envelope, source.read(folder, start, end))
+    bus.add(source.envelope, source.file.read(folder, start, end))
   }
 
   bus

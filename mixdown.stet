@@ -153,7 +153,7 @@ pub fn render(
 
 // Whether a file that's as long as any of the stems is within the cap.
 spec fn fits(opened: Session, max_bytes: Int) -> Bool {
-  every source in opened.sources { 16 + 3 * source.header.length <= max_bytes }
+  every source in opened.sources { 16 + 3 * source.file.header.length <= max_bytes }
 }
 
 // Whether what a refusal says is so, going by what the folders have answered.

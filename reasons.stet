@@ -2,7 +2,7 @@
 import grants { Readable }
 import io
 import ./problem { Problem }
-import ./session { Source }
+import ./session { StemFile }
 import ./sheet
 import ./stem
 
@@ -70,10 +70,10 @@ spec fn is_irregular(folder: Readable, name: Str) -> Bool {
 }
 
 // Whether the problem is that this stem has changed, and it really has.
-pub spec fn is_change(problem: Problem, source: Source, folder: Readable) -> Bool {
+pub spec fn is_change(problem: Problem, file: StemFile, folder: Readable) -> Bool {
   problem is :changed(name)
-    and name == source.name
-    and (has_new_stat(folder, name, source.stat) or is_cut_short(source, folder))
+    and name == file.name
+    and (has_new_stat(folder, name, file.stat) or is_cut_short(file, folder))
 }
 
 pub spec fn has_new_stat(folder: Readable, name: Str, first: io.Stat) -> Bool {
@@ -82,12 +82,12 @@ pub spec fn has_new_stat(folder: Readable, name: Str, first: io.Stat) -> Bool {
   }
 }
 
-spec fn is_cut_short(source: Source, folder: Readable) -> Bool {
+spec fn is_cut_short(file: StemFile, folder: Readable) -> Bool {
   any Readable.read_bytes_at(asked, path, at, size) returned bytes {
     identical(asked, folder)
-      and path == source.name
+      and path == file.name
       and bytes.size < size
-      and at + size <= 16 + 3 * source.header.length
+      and at + size <= 16 + 3 * file.header.length
   }
 }
 

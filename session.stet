@@ -10,12 +10,17 @@ import ./stem { Header, Length }
 import ./track { Track, max_tracks }
 
 // A stem on the disk. `stat` is from before anything was read from it.
-pub data Source { name: Text, envelope: Envelope, header: Header, stat: io.Stat }
+pub data StemFile { name: Text, header: Header, stat: io.Stat }
+
+// A stem, and how the sheet has it heard.
+pub data Source { file: StemFile, envelope: Envelope }
 
 pub type Session { sheet_name: Text, sheet_stat: io.Stat, pub readonly sources: List<Source> }
   where 1 <= sources.size <= max_tracks
   // Stems at different rates are never mixed.
-  claim every source in @sources { source.header.sample_rate == @sources[0].header.sample_rate }
+  claim every source in @sources {
+    source.file.header.sample_rate == @sources[0].file.header.sample_rate
+  }
 
 // Reads the sheet and each stem's header, and checks that they can be mixed. It reads no samples.
 pub fn Session.open(folder: Readable, sheet_name: Str) -> Session fails Problem | io.Error {
@@ -36,7 +41,7 @@ pub fn Session.open(folder: Readable, sheet_name: Str) -> Session fails Problem 
   }
 
   claim if succeeds {
-    every source in result.sources { source.is_from(folder) }
+    every source in result.sources { source.file.is_from(folder) }
   }
 
   claim if fails Problem(problem) { reasons.is_in_folder(problem, folder, sheet_name) }
@@ -44,16 +49,18 @@ pub fn Session.open(folder: Readable, sheet_name: Str) -> Session fails Problem 
 
   (sheet_stat, text) = read_sheet(folder, sheet_name)
   entries = sheet.parse(text) catch bad { fail Problem.bad_sheet(bad) }
-  sources = entries.map(entry => open_source(folder, entry))
-  prove are_listed(sources, entries)
-  expected = sources.first()?.header.sample_rate else fail Problem.no_stems
+  files = entries.map(entry => open_stem(folder, entry.name))
+  expected = files.first()?.header.sample_rate else fail Problem.no_stems
 
   // Nothing is resampled, so a stem at another rate would play at the wrong pitch.
-  if sources.first_where(source => source.header.sample_rate != expected) is some(odd) {
+  if files.first_where(file => file.header.sample_rate != expected) is some(odd) {
     sample_rate = odd.header.sample_rate
     fail Problem.different_rate(DifferentRate { name: odd.name, sample_rate, expected })
   }
 
+  sources =
+    List.filled_by(files.size, i => Source { file: files[i], envelope: entries[i].envelope })
+  prove are_listed(sources, entries)
   Session { sheet_name, sheet_stat, sources }
 }
 
@@ -65,24 +72,21 @@ fn read_sheet(folder: Readable, name: Str) -> (io.Stat, Text) fails Problem | io
   (stat, folder.read_text(name))
 }
 
-fn open_source(folder: Readable, entry: sheet.Entry) -> Source fails Problem | io.Error {
-  claim if succeeds {
-    result.name == entry.name and result.envelope == entry.envelope and result.is_from(folder)
-  }
-
-  claim if fails Problem(problem) { reasons.is_in_file(problem, folder, entry.name) }
+fn open_stem(folder: Readable, name: Str) -> StemFile fails Problem | io.Error {
+  claim if succeeds { result.name == name and result.is_from(folder) }
+  claim if fails Problem(problem) { reasons.is_in_file(problem, folder, name) }
   claim if fails io.Error(error) { reasons.is_read_error(error) }
 
   // Details from after the read could be those of a newer file than the header's.
   claim before Readable.stat(_, _) { Readable.read_bytes_at never called }
 
-  stat = stat_file(folder, entry.name)
-  bytes = folder.read_bytes_at(entry.name, 0, stem.header_size)
+  stat = stat_file(folder, name)
+  bytes = folder.read_bytes_at(name, 0, stem.header_size)
   header = stem.decode_header(bytes, stat.size) catch flaw {
-    fail Problem.bad_stem(BadStem { name: entry.name, flaw })
+    fail Problem.bad_stem(BadStem { name, flaw })
   }
 
-  Source { name: entry.name, envelope: entry.envelope, header, stat }
+  StemFile { name, header, stat }
 }
 
 // A pipe could hold up the render forever. A link is refused too, since a grant only shows the
@@ -95,23 +99,23 @@ fn stat_file(folder: Readable, name: Str) -> io.Stat fails Problem | io.Error {
 
 // The header of the mix.
 pub fn Session.header(self) -> Header {
-  claim every source in @sources { source.header.length <= result.length }
-  claim any source in @sources { source.header.length == result.length }
-  claim every source in @sources { source.header.sample_rate == result.sample_rate }
+  claim every source in @sources { source.file.header.length <= result.length }
+  claim any source in @sources { source.file.header.length == result.length }
+  claim every source in @sources { source.file.header.sample_rate == result.sample_rate }
 
-  longest = @sources.max_by(source => source.header.length) else panic("a session has a stem")
-  longest.header
+  longest = @sources.max_by(source => source.file.header.length) else panic("a session has a stem")
+  longest.file.header
 }
 
 // Whether a file is the sheet or one of its stems, under any name.
 pub fn Session.has_file(self, stat: io.Stat) -> Bool {
   claim result == @is_input(stat)
 
-  @sheet_stat.is_same_file(stat) or @sources.any(source => source.stat.is_same_file(stat))
+  @sheet_stat.is_same_file(stat) or @sources.any(source => source.file.stat.is_same_file(stat))
 }
 
 // Reads the samples from `start` up to `end`, or to the stem's own end if that comes first.
-pub fn Source.read(self, folder: Readable, start: Length, end: Length) -> List<Sample>
+pub fn StemFile.read(self, folder: Readable, start: Length, end: Length) -> List<Sample>
     fails Problem | io.Error {
   require start <= end
   claim every samples: List<Sample> {
@@ -150,7 +154,7 @@ pub fn Session.check_unchanged(self, folder: Readable) fails Problem | io.Error 
   claim if fails io.Error(error) { reasons.is_read_error(error) }
 
   check_file(folder, @sheet_name, @sheet_stat)
-  for source in @sources { check_file(folder, source.name, source.stat) }
+  for source in @sources { check_file(folder, source.file.name, source.file.stat) }
 }
 
 fn check_file(folder: Readable, name: Str, first: io.Stat) fails Problem | io.Error {
@@ -169,7 +173,7 @@ pub spec fn has_stat(folder: Readable, name: Str, stat: io.Stat?) -> Bool {
 // Whether the folder has shown that each name that the mix was read from has the file that it had.
 pub spec fn Session.is_unchanged(self, folder: Readable) -> Bool {
   has_stat(folder, @sheet_name, @sheet_stat)
-    and every source in @sources { has_stat(folder, source.name, source.stat) }
+    and every source in @sources { has_stat(folder, source.file.name, source.file.stat) }
 }
 
 // Whether the problem is that the sheet or a stem has changed, and it really has.
@@ -177,23 +181,23 @@ pub spec fn Session.is_change(self, problem: Problem, folder: Readable) -> Bool 
   (problem is :changed(name)
       and name == @sheet_name
       and reasons.has_new_stat(folder, name, @sheet_stat))
-    or any source in @sources { reasons.is_change(problem, source, folder) }
+    or any source in @sources { reasons.is_change(problem, source.file, folder) }
 }
 
 pub spec fn Session.is_input(self, stat: io.Stat) -> Bool {
-  ([@sheet_stat] + @sources.map(source => source.stat)).any(
+  ([@sheet_stat] + @sources.map(source => source.file.stat)).any(
     input => input.device == stat.device and input.inode == stat.inode
   )
 }
 
 spec fn are_listed(sources: [Source], entries: [sheet.Entry]) -> Bool {
   sources.size == entries.size and every i, entry in entries {
-    sources[i].name == entry.name and sources[i].envelope == entry.envelope
+    sources[i].file.name == entry.name and sources[i].envelope == entry.envelope
   }
 }
 
 // Whether the folder has given these details and this header for the stem, and the two agree.
-spec fn Source.is_from(self, folder: Readable) -> Bool {
+spec fn StemFile.is_from(self, folder: Readable) -> Bool {
   has_stat(folder, @name, @stat)
     and @stat.kind == :file
     and @stat.size == 16 + 3 * @header.length
@@ -208,13 +212,13 @@ spec fn Source.is_from(self, folder: Readable) -> Bool {
 // Whether these are the session's tracks: the sheet's gains, and the samples that are on the disk.
 pub spec fn Session.holds(self, folder: Readable, tracks: [Track]) -> Bool {
   tracks.size == @sources.size and every i, source in @sources {
-    tracks[i].envelope == source.envelope and source.holds(folder, tracks[i].samples)
+    tracks[i].envelope == source.envelope and source.file.holds(folder, tracks[i].samples)
   }
 }
 
 // Whether every read of the stem so far has agreed with the file that has these samples. A proof
 // can't know that a file stays as it is, so this is the condition of the claims about a mix.
-pub spec fn Source.holds(self, folder: Readable, samples: [Sample]) -> Bool {
+pub spec fn StemFile.holds(self, folder: Readable, samples: [Sample]) -> Bool {
   samples.size == @header.length
     and every Readable.read_bytes_at(asked, name, at, size) returned bytes {
       if identical(asked, folder) and name == @name {

@@ -25,11 +25,11 @@ test "a mix has the stems' rate, and the length of the longest one on the sheet"
 }
 
 test "a read stops at the stem's end" {
-  source = open_with("stem takes/long.stem gain 1").sources[0]
+  file = open_with("stem takes/long.stem gain 1").sources[0].file
   folder = grants.fake_folder()
-  expect source.read(folder.readable, 1, 3) == [4, 5]
-  expect source.read(folder.readable, 3, 9) == [6, 7]
-  expect source.read(folder.readable, 9, 12).is_empty()
+  expect file.read(folder.readable, 1, 3) == [4, 5]
+  expect file.read(folder.readable, 3, 9) == [6, 7]
+  expect file.read(folder.readable, 9, 12).is_empty()
 }
 
 test "a refusal says what to mend" {
@@ -79,7 +79,7 @@ test "a stem that changes after it was opened is noticed" {
   folder = grants.fake_folder()
   expect session.check_unchanged(folder.readable) succeeds
   Fs.write_file("short.stem", stem_file([9]))
-  expect session.sources[0].read(folder.readable, 0, 2) fails Problem.changed("short.stem")
+  expect session.sources[0].file.read(folder.readable, 0, 2) fails Problem.changed("short.stem")
   expect session.check_unchanged(folder.readable) fails Problem.changed("short.stem")
 }
 
