@@ -1,6 +1,7 @@
 import ./envelope { Envelope, Ramp }
 import ./fixed { Gain, Sample, unity }
-import ./stem { SampleRate, Stem }
+import ./playlist { Play, Playlist }
+import ./stem { Length, SampleRate, Stem }
 import ./track { Track }
 
 // Each ramp is a start, an end and a target.
@@ -11,6 +12,16 @@ pub fn envelope_of(initial: Gain, ramps: [(Size, Size, Gain)]) -> Envelope {
   }
 
   envelope
+}
+
+// Each play is where it's from and to in the stem, and where it starts in the mix.
+pub fn playlist_of(plays: [(Length, Length, Length)]) -> Playlist {
+  var playlist = Playlist.new()
+  for (from, to, start) in plays {
+    if not playlist.add(Play { from, to, start }) { panic("a test's plays overlap") }
+  }
+
+  playlist
 }
 
 pub fn steady(gain: Gain, take samples: List<Sample>) -> Track {

@@ -2,6 +2,7 @@
 // use it. It shares no arithmetic with the real renderer, so that one slip can't change both.
 import ./envelope { Envelope, Ramp, on_line }
 import ./fixed { Gain, Sample, max_sample, min_sample, unity }
+import ./playlist { Playlist }
 import ./track { Levels, Mix, Track, max_tracks, sum_at }
 
 pub fn mix(tracks: [Track]) -> Mix {
@@ -30,6 +31,20 @@ pub fn mix(tracks: [Track]) -> Mix {
   }
 
   Mix { samples, levels }
+}
+
+// Cuts and pads a stem as I would by hand, which gives the samples of its track.
+pub fn cut(stored: [Sample], playlist: Playlist) -> List<Sample> {
+  require every play in playlist.plays { play.to <= stored.size }
+  claim playlist.is_cut(stored, result)
+
+  var heard = List<Sample>()
+  for play in playlist.plays {
+    heard.grow_to(play.start, 0)
+    heard.extend(stored[play.from..play.to])
+  }
+
+  heard
 }
 
 pub fn longest(tracks: [Track]) -> Size {

@@ -1,5 +1,5 @@
 import ./fixed { max_gain }
-import ./helpers { envelope_of, steady }
+import ./helpers { envelope_of, playlist_of, steady }
 
 fn gains(envelope: Envelope, count: Size) -> List<Gain> {
   List.filled_by(count, at => gain_at(envelope, at))
@@ -42,4 +42,10 @@ test "only what's beyond full scale is clipped" {
 test "loud tracks that cancel out don't clip" {
   mixed = mix([steady(max_gain, [max_sample]), steady(max_gain, [1 - max_sample])])
   expect mixed == Mix { samples: [64], levels: Levels { peak: 64 } }
+}
+
+test "a cut stem is silent outside its plays, and ends with the last" {
+  playlist = playlist_of([(2, 4, 1), (0, 1, 3), (2, 3, 6)])
+  expect cut([10, 20, 30, 40, 50], playlist) == [0, 30, 40, 10, 0, 0, 30]
+  expect cut([10, 20], Playlist.whole(2)) == [10, 20]
 }

@@ -12,8 +12,11 @@ pub const sample_size = 3
 
 pub type SampleRate = u32 where it >= 1
 
-// A number of samples. Its limit is what fits in a file whose size is a Size.
-pub type Length = Int where 0 <= it <= ((1 << 56) - header_size) / sample_size
+// The most samples that fit in a file whose size is a Size.
+pub const max_length = ((1 << 56) - header_size) / sample_size
+
+// A number of samples.
+pub type Length = Int where 0 <= it <= max_length
 
 pub data Header { sample_rate: SampleRate, length: Length }
 
