@@ -121,7 +121,7 @@ fn sum_block(session: Session, folder: Readable, start: Length, end: Length) -> 
       }
     }
 
-    bus.add(source.envelope, source.file.read(folder, start, end))
+    bus.add(source.envelope, source.read(folder, start, end))
   }
 
   bus

@@ -24,7 +24,7 @@ pub fn Bus.new(start: Size, end: Size) -> Bus {
   Bus { start, sums: List.filled(end - start, 0), tracks: 0 }
 }
 
-// Adds a track's part of this block. There are fewer samples than sums if the track ends first.
+// Adds a track's part of this block. There are fewer samples than sums if the rest are silent.
 pub fn Bus.add(edit self, envelope: Envelope, samples: [Sample]) {
   require samples.size <= @sums.size, @tracks < max_tracks
   claim never panics

@@ -151,9 +151,11 @@ pub fn render(
   Report { sample_rate: header.sample_rate, length: header.length, levels }
 }
 
-// Whether a file that's as long as any of the stems is within the cap.
+// Whether a file that reaches the end of any play is within the cap. A whole stem is one play.
 spec fn fits(opened: Session, max_bytes: Int) -> Bool {
-  every source in opened.sources { 16 + 3 * source.file.header.length <= max_bytes }
+  16 <= max_bytes and every source in opened.sources {
+    every play in source.playlist.plays { 16 + 3 * (play.start + play.to - play.from) <= max_bytes }
+  }
 }
 
 // Whether what a refusal says is so, going by what the folders have answered.

@@ -3,6 +3,7 @@ import grants { Readable }
 import io
 import ./envelope { Envelope }
 import ./fixed { Sample }
+import ./playlist { Playlist }
 import ./problem { BadStem, DifferentRate, Problem }
 import ./reasons
 import ./sheet
@@ -13,7 +14,7 @@ import ./track { Track, max_tracks }
 pub data StemFile { name: Text, header: Header, stat: io.Stat }
 
 // A stem, and how the sheet has it heard.
-pub data Source { file: StemFile, envelope: Envelope }
+pub data Source { file: StemFile, envelope: Envelope, playlist: Playlist }
 
 pub type Session { sheet_name: Text, sheet_stat: io.Stat, pub readonly sources: List<Source> }
   where 1 <= sources.size <= max_tracks
@@ -58,8 +59,11 @@ pub fn Session.open(folder: Readable, sheet_name: Str) -> Session fails Problem 
     fail Problem.different_rate(DifferentRate { name: odd.name, sample_rate, expected })
   }
 
-  sources =
-    List.filled_by(files.size, i => Source { file: files[i], envelope: entries[i].envelope })
+  sources = List.filled_by(files.size, i => {
+    playlist = Playlist.whole(files[i].header.length)
+    Source { file: files[i], envelope: entries[i].envelope, playlist }
+  })
+
   prove are_listed(sources, entries)
   Session { sheet_name, sheet_stat, sources }
 }
@@ -99,12 +103,12 @@ fn stat_file(folder: Readable, name: Str) -> io.Stat fails Problem | io.Error {
 
 // The header of the mix.
 pub fn Session.header(self) -> Header {
-  claim every source in @sources { source.file.header.length <= result.length }
-  claim any source in @sources { source.file.header.length == result.length }
+  claim every source in @sources { source.playlist.length() <= result.length }
+  claim any source in @sources { source.playlist.length() == result.length }
   claim every source in @sources { source.file.header.sample_rate == result.sample_rate }
 
-  longest = @sources.max_by(source => source.file.header.length) else panic("a session has a stem")
-  longest.file.header
+  longest = @sources.max_by(source => source.playlist.length()) else panic("a session has a stem")
+  Header { sample_rate: longest.file.header.sample_rate, length: longest.playlist.length() }
 }
 
 // Whether a file is the sheet or one of its stems, under any name.
@@ -114,8 +118,36 @@ pub fn Session.has_file(self, stat: io.Stat) -> Bool {
   @sheet_stat.is_same_file(stat) or @sources.any(source => source.file.stat.is_same_file(stat))
 }
 
+// Reads what's heard of the stem from sample `start` of the mix up to `end`. Any silence at the end
+// is left off, so a block that's all in a gap costs nothing.
+pub fn Source.read(self, folder: Readable, start: Length, end: Length) -> List<Sample>
+    fails Problem | io.Error {
+  require start <= end
+  claim if succeeds { result.size <= end - start }
+  claim every heard: List<Sample> {
+    if succeeds and @holds(folder, heard) {
+      every i in 0..end - start { (result.get(i) else 0) == (heard.get(start + i) else 0) }
+    }
+  }
+
+  claim if fails Problem(problem) { reasons.is_change(problem, @file, folder) }
+  claim if fails io.Error(error) { reasons.is_read_error(error) }
+
+  var samples = List<Sample>()
+  for index in @playlist.count_ended(start)..@playlist.plays.size {
+    play = @playlist.plays[index]
+    if play.start >= end { break }
+    (first, stop) = (max(play.start, start), min(play.end(), end))
+    from = play.from + (first - play.start)
+    samples.grow_to(first - start, 0)
+    samples.append(@file.read(folder, from, from + (stop - first)))
+  }
+
+  samples
+}
+
 // Reads the samples from `start` up to `end`, or to the stem's own end if that comes first.
-pub fn StemFile.read(self, folder: Readable, start: Length, end: Length) -> List<Sample>
+fn StemFile.read(self, folder: Readable, start: Length, end: Length) -> List<Sample>
     fails Problem | io.Error {
   require start <= end
   claim every samples: List<Sample> {
@@ -209,10 +241,17 @@ spec fn StemFile.is_from(self, folder: Readable) -> Bool {
     }
 }
 
-// Whether these are the session's tracks: the sheet's gains, and the samples that are on the disk.
+// Whether these are the session's tracks: the sheet's gains, and the stems as its plays cut them.
 pub spec fn Session.holds(self, folder: Readable, tracks: [Track]) -> Bool {
   tracks.size == @sources.size and every i, source in @sources {
-    tracks[i].envelope == source.envelope and source.file.holds(folder, tracks[i].samples)
+    tracks[i].envelope == source.envelope and source.holds(folder, tracks[i].samples)
+  }
+}
+
+// Whether `heard` is the samples that are on the disk, cut and padded by hand as the plays say.
+pub spec fn Source.holds(self, folder: Readable, heard: [Sample]) -> Bool {
+  any stored: List<Sample> {
+    @file.holds(folder, stored) and @playlist.is_cut(stored, heard)
   }
 }
 
