@@ -422,3 +422,92 @@ test "a comment that only speaks of a stem doesn't part a ramp from its own" {
   _ = render_to("out.stem")
   expect Fs.files.get("out.stem") == stem_file([1000, 500, 0, 0])
 }
+
+fn write_short_stems(sheet_text: Str) {
+  Fs.write_file("voice.stem", stem_file([10, 20, 30, 40, 50, 60]))
+  Fs.write_file("sting.stem", stem_file([1000, 2000]))
+  Fs.write_file("loud.stem", stem_file([100, 5_000_000]))
+  Fs.write_file("empty.stem", stem_file([]))
+  Fs.write_file("mix.sheet", sheet_text)
+  Fs.write_file("out.stem", "old")
+}
+
+test "a play follows on from the last, and the cap goes by the mix and not the stem" {
+  write_short_stems("stem voice.stem gain 1\n  play 1..3\n  play 4..end")
+  expect render_to("out.stem", 27) fails Problem.over_cap(OverCap { needed_bytes: 28, .. })
+  expect render_to("out.stem", 28, block_size: each(1..=5)).length == 4
+  expect Fs.files.get("out.stem") == stem_file([20, 30, 50, 60])
+}
+
+test "a stem may be played again, and is silent between its plays" {
+  write_short_stems("""
+    stem voice.stem gain 1
+    stem sting.stem gain 0.5
+      play 0..end at 1
+      play 1..2
+      play 0..end at 8
+    """)
+
+  _ = render_to("out.stem", block_size: each(1..=11))
+  expect Fs.files.get("out.stem") == stem_file([10, 520, 1030, 1040, 50, 60, 0, 0, 500, 1000])
+}
+
+test "a ramp counts in the mix's time, and runs on through a gap" {
+  write_short_stems("""
+    stem voice.stem gain 1
+      play 4..6 at 1
+      ramp 0..8 to 0
+      play 0..2 at 5
+    """)
+
+  _ = render_to("out.stem", block_size: each(1..=8))
+  expect Fs.files.get("out.stem") == stem_file([0, 44, 45, 0, 0, 4, 5])
+}
+
+test "a play's mistake is reported with its line, and the old mix is kept" {
+  past_end = "the play goes past the end of its stem, which has 6 samples"
+  (lines, line, message) = each(
+    ("play 2..2", 2, "the play has to end after it starts"),
+    ("play 3..2", 2, "the play has to end after it starts"),
+    ("play 6..end", 2, "the play has to end after it starts"),
+    ("stem empty.stem gain 1\nplay 0..end", 3, "the play has to end after it starts"),
+    ("play 4..7", 2, past_end),
+    ("play 7..end", 2, past_end),
+    ("play 0..72057594037927936", 2, past_end),
+    ("play 0..end\nplay 0..1 at 5", 3, "the play starts before the one above it has ended"),
+    ("play 0..1 at 9\nplay 0..1 at 0", 3, "the play starts before the one above it has ended"),
+    (
+      "# stem sting.stem gain 1\nplay 0..2 at 3",
+      3,
+      "the play is under a stem that's commented out",
+    ),
+  )
+
+  write_short_stems("stem voice.stem gain 1\n{lines}")
+  expect render_to("out.stem") fails Problem(refusal)
+    and "{refusal}" == "line {line} of the mix sheet: {message}"
+
+  expect has_old_mix() and Disk.changes_tried == 0
+}
+
+test "a play needs a stem" {
+  write_short_stems("play 0..2\nstem voice.stem gain 1")
+  expect render_to("out.stem") fails Problem(refusal)
+    and "{refusal}" == "line 1 of the mix sheet: the play has no stem above it"
+
+  expect has_old_mix() and Disk.changes_tried == 0
+}
+
+test "a play that ends beyond what any file can hold is refused at once, whatever the cap" {
+  (lines, line) = each(
+    ("play 0..end at 72057594037927936", 2),
+    ("play 0..end at {stem.max_length - 1}", 2),
+    ("play 0..end at {stem.max_length - 2}\nplay 0..1", 3),
+  )
+
+  write_short_stems("stem sting.stem gain 1\n{lines}")
+  expect render_to("out.stem", each(0, 1 << 56)) fails Problem.bad_sheet(bad)
+    and bad == BadLine { line, mistake: :bad_position }
+
+  expect has_old_mix() and Disk.changes_tried == 0
+}

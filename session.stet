@@ -1,6 +1,7 @@
 // A mix sheet and the stems that it names, in a folder that the caller has granted.
 import grants { Readable }
 import io
+import ./arrange
 import ./envelope { Envelope }
 import ./fixed { Sample }
 import ./playlist { Playlist }
@@ -59,13 +60,16 @@ pub fn Session.open(folder: Readable, sheet_name: Str) -> Session fails Problem 
     fail Problem.different_rate(DifferentRate { name: odd.name, sample_rate, expected })
   }
 
-  sources = List.filled_by(files.size, i => {
-    playlist = Playlist.whole(files[i].header.length)
-    Source { file: files[i], envelope: entries[i].envelope, playlist }
-  })
+  sources = List.filled_by(files.size, i => source_of(entries[i], files[i])) catch bad {
+    fail Problem.bad_sheet(bad)
+  }
 
   prove are_listed(sources, entries)
   Session { sheet_name, sheet_stat, sources }
+}
+
+fn source_of(entry: sheet.Entry, file: StemFile) -> Source fails sheet.BadLine {
+  Source { file, envelope: entry.envelope, playlist: arrange.playlist(entry.plays, file.header) }
 }
 
 fn read_sheet(folder: Readable, name: Str) -> (io.Stat, Text) fails Problem | io.Error {

@@ -1,7 +1,9 @@
-// Reads a mix sheet. A ramp belongs to the stem above it, and is refused if that's commented out.
+// Reads a mix sheet. A ramp or a play belongs to the stem above it, and is refused if that's
+// commented out.
 //
 //     # The music ducks under the voice.
 //     stem host voice.stem gain 1
+//       play 200..end at 48000
 //     stem music.stem gain 0.8
 //       ramp 48000..96000 to 0.25
 import unicode
@@ -9,8 +11,11 @@ import ./envelope { Envelope, Ramp }
 import ./fixed { Gain, max_gain, parse_gain, unity }
 import ./track { max_tracks }
 
-// A stem's file name, and its gain over time.
-pub data Entry { name: Text, envelope: Envelope }
+// A stem's file name, its gain over time, and its plays.
+pub data Entry { name: Text, envelope: Envelope, plays: List<PlayLine> = [] }
+
+// A play as it's written. `to` is none for `end`, and `start` is none if there's no `at`.
+pub data PlayLine { line: Int, from: Size, to: Size?, start: Size? }
 
 pub type Mistake =
   | unknown_line
@@ -22,19 +27,29 @@ pub type Mistake =
   | repeated_stem
   | too_many_stems
   | ramp_under_commented_stem
+  | play_without_stem
+  | play_under_commented_stem
+  | empty_play
+  | overlapping_play
+  | play_past_end(stem_length: Size)
 
 Mistake is Shown {
   fn text(self) -> LogLine {
     match self {
-      :unknown_line => "expected 'stem NAME gain GAIN' or 'ramp START..END to GAIN'"
+      :unknown_line => "expected 'stem NAME gain GAIN', 'ramp START..END to GAIN', 'play FROM..TO' or 'play FROM..TO at START'"
       :bad_gain => "a gain has to be a number from 0 to {max_gain / unity}, such as 0.5"
-      :bad_position => "a ramp's start and end have to be whole numbers of samples, up to 2^56"
+      :bad_position => "a position has to be a whole number of samples, up to 2^56. A play's TO may be 'end', and the play has to end within what a file can hold"
       :backward_ramp => "the ramp ends before it starts"
       :overlapping_ramp => "the ramp starts before the one above it has ended"
       :ramp_without_stem => "the ramp has no stem above it"
       :repeated_stem => "the stem is already on the sheet"
       :too_many_stems => "a mix can have at most {max_tracks} stems"
       :ramp_under_commented_stem => "the ramp is under a stem that's commented out"
+      :play_without_stem => "the play has no stem above it"
+      :play_under_commented_stem => "the play is under a stem that's commented out"
+      :empty_play => "the play has to end after it starts"
+      :overlapping_play => "the play starts before the one above it has ended"
+      :play_past_end(length) => "the play goes past the end of its stem, which has {length} samples"
     }
   }
 }
@@ -61,7 +76,7 @@ pub fn parse(text: Str) -> List<Entry> fails BadLine {
     invariant is_under_commented_stem == follows_commented_stem(lines, index)
     invariant every earlier in 0..index { not is_stray_ramp(lines, earlier) }
 
-    add_line(edit entries, edit is_under_commented_stem, line.trim()) catch mistake {
+    add_line(edit entries, edit is_under_commented_stem, index + 1, line.trim()) catch mistake {
       fail BadLine { line: index + 1, mistake }
     }
   }
@@ -97,7 +112,7 @@ spec fn has_no_repeats(entries: [Entry]) -> Bool {
   }
 }
 
-fn add_line(edit entries: List<Entry>, edit is_under_commented_stem: Bool, line: Str)
+fn add_line(edit entries: List<Entry>, edit is_under_commented_stem: Bool, number: Int, line: Str)
     fails Mistake {
   claim if has_no_repeats(old entries) { has_no_repeats(entries) }
 
@@ -118,8 +133,20 @@ fn add_line(edit entries: List<Entry>, edit is_under_commented_stem: Bool, line:
       edit entry = entries.last() else fail :ramp_without_stem
       if not entry.envelope.add(ramp) { fail :overlapping_ramp }
     }
+    ["play", range] =>
+      add_play(edit entries, is_under_commented_stem, read_play(number, range, none))
+    ["play", range, "at", start] => {
+      add_play(edit entries, is_under_commented_stem, read_play(number, range, start))
+    }
     else => fail :unknown_line
   }
+}
+
+fn add_play(edit entries: List<Entry>, is_under_commented_stem: Bool, play: PlayLine)
+    fails Mistake {
+  if is_under_commented_stem { fail :play_under_commented_stem }
+  edit entry = entries.last() else fail :play_without_stem
+  entry.plays.push(play)
 }
 
 // This is looser than a stem's line, since whoever comments one out may add a note to its end.
@@ -135,6 +162,12 @@ fn read_ramp(range: Str, target: Str) -> Ramp fails Mistake {
   start = read_position(first)
   if end < start { fail :backward_ramp }
   Ramp { start, end, target: read_gain(target) }
+}
+
+fn read_play(line: Int, range: Str, start_word: Str?) -> PlayLine fails Mistake {
+  (first, some(last)) = range.cut_text("..") else fail :unknown_line
+  to = if last == "end" { none } else { some(read_position(last)) }
+  PlayLine { line, from: read_position(first), to, start: start_word.map(read_position) }
 }
 
 fn read_position(word: Str) -> Size fails Mistake {

@@ -20,6 +20,26 @@ test "each ramp goes to the stem above it" {
   ]
 }
 
+test "each play goes to the stem above it, among its ramps" {
+  text = """
+    stem voice.stem gain 1
+      play 4..6 at 1
+      ramp 0..8 to 0
+      play 0..end
+    stem music.stem gain 1
+    """
+
+  plays = [
+    PlayLine { line: 2, from: 4, to: 6, start: 1 },
+    PlayLine { line: 4, from: 0, to: none, start: none },
+  ]
+
+  expect parse(text) == [
+    Entry { name: "voice.stem", envelope: envelope_of(unity, [(0, 8, 0)]), plays },
+    Entry { name: "music.stem", envelope: envelope_of(unity, []) },
+  ]
+}
+
 test "a name may have spaces, and the sheet's own words" {
   name = each("host  voice.stem", "take #2", "stem", "gain", "more gain 1", "Zoë.stem")
   expect parse("stem {name} gain 1").map(entry => entry.name) == [name]
@@ -37,11 +57,22 @@ test "a mistake is reported with its line" {
     ("stem b gain 1 # loud", Mistake.unknown_line),
     ("ramp 30 to 1", Mistake.unknown_line),
     ("fade 30..40 to 1", Mistake.unknown_line),
+    ("play", Mistake.unknown_line),
+    ("play 3", Mistake.unknown_line),
+    ("play 0..3 at", Mistake.unknown_line),
+    ("play 0..3 to 1", Mistake.unknown_line),
+    ("play 0..3 at 1 at 2", Mistake.unknown_line),
     ("stem b gain -6", Mistake.bad_gain),
     ("ramp 30..40 to 65", Mistake.bad_gain),
     ("ramp -1..40 to 1", Mistake.bad_position),
     ("ramp 30.. to 1", Mistake.bad_position),
     ("ramp 30..72057594037927937 to 1", Mistake.bad_position),
+    ("ramp 30..end to 1", Mistake.bad_position),
+    ("play end..3", Mistake.bad_position),
+    ("play 0..", Mistake.bad_position),
+    ("play 0..3 at end", Mistake.bad_position),
+    ("play 0..3 at -1", Mistake.bad_position),
+    ("play 0..72057594037927937", Mistake.bad_position),
     ("ramp 40..30 to 1", Mistake.backward_ramp),
     ("ramp 19..30 to 1", Mistake.overlapping_ramp),
     ("ramp 0..5 to 1", Mistake.overlapping_ramp),
