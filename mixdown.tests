@@ -511,3 +511,78 @@ test "a play that ends beyond what any file can hold is refused at once, whateve
 
   expect has_old_mix() and Disk.changes_tried == 0
 }
+
+test "a time that's halfway between two samples is the later one" {
+  Fs.write_file("sting.stem", stem_file([1000, 2000], 44_100))
+  Fs.write_file(
+    "mix.sheet",
+    """
+      stem sting.stem gain 1
+        play 0..end at 0:00.175
+        ramp 0:00.175..7720 to 0
+      """,
+  )
+
+  _ = render_to("out.stem", block_size: each(7, 7718, 7719, 65_536))
+  expect Fs.files.get("out.stem") == stem_file(List.filled(7718, Sample(0)) + [1000, 1000], 44_100)
+}
+
+test "the report counts in the mix's time" {
+  write_short_stems("stem loud.stem gain 2\n  play 0..end at 0:01")
+  report = render_to("out.stem", block_size: each(997, 48_000, 48_001, 65_536))
+  expect Fs.files.get("out.stem") == stem_file(List.filled(48_000, Sample(0)) + [200, max_sample])
+  levels = Levels { peak: 8_388_607, clipped: 1, first_clipped: 48_001 }
+  expect report == Report { sample_rate: 48_000, length: 48_002, levels }
+}
+
+test "a mix that a play makes too long for the cap is refused before anything is written" {
+  write_short_stems("stem sting.stem gain 1\n  play 0..end at {each("1:00:00", "60:00")}")
+  expect render_to("out.stem", 518_400_021) fails Problem.over_cap(over)
+    and over == OverCap { needed_bytes: 518_400_022, max_bytes: 518_400_021 }
+
+  expect has_old_mix() and Disk.changes_tried == 0
+}
+
+test "a position that's no sample or time is refused" {
+  written = each(
+    "play 0..end at 0:60",
+    "play 0..end at 0:5",
+    "play 0..end at 1.5",
+    "ramp 0..end to 0",
+    "ramp 0..416999966:00:00 to 0",
+    "play 0..416999966:00:00",
+  )
+
+  write_short_stems("stem voice.stem gain 1\n{written}")
+  expect render_to("out.stem") fails Problem.bad_sheet(BadLine { line: 2, mistake: :bad_position })
+  expect has_old_mix() and Disk.changes_tried == 0
+}
+
+test "each rule refuses a time as it would its sample" {
+  (lines, line, mistake) = each(
+    ("ramp 0..0:01 to 0\nramp 47999..48000 to 1", 3, Mistake.overlapping_ramp),
+    ("ramp 0..48001 to 0\nramp 0:01..0:02 to 1", 3, Mistake.overlapping_ramp),
+    ("ramp 48001..0:01 to 0", 2, Mistake.backward_ramp),
+    ("play 0:00.00002..0:00.00003", 2, Mistake.empty_play),
+    ("play 0..0:00.00014", 2, Mistake.play_past_end(6)),
+    ("play 0..end\nplay 0..1 at 0:00.00011", 3, Mistake.overlapping_play),
+    ("# stem sting.stem gain 1\nramp 0..0:01 to 0", 3, Mistake.ramp_under_commented_stem),
+  )
+
+  write_short_stems("stem voice.stem gain 1\n{lines}")
+  expect render_to("out.stem") fails Problem.bad_sheet(bad) and bad == BadLine { line, mistake }
+  expect has_old_mix() and Disk.changes_tried == 0
+}
+
+// As exact times, these plays would go past the end and overlap, and the ramp would be backward.
+test "times that round to the same sample are the same" {
+  write_short_stems("""
+    stem voice.stem gain 1
+      play 0..0:00.00013
+      play 0..1 at 0:00.00012
+      ramp 0:00.00013..0:00.00012 to 2
+    """)
+
+  _ = render_to("out.stem")
+  expect Fs.files.get("out.stem") == stem_file([10, 20, 30, 40, 50, 60, 20])
+}

@@ -69,7 +69,8 @@ pub fn Session.open(folder: Readable, sheet_name: Str) -> Session fails Problem 
 }
 
 fn source_of(entry: sheet.Entry, file: StemFile) -> Source fails sheet.BadLine {
-  Source { file, envelope: entry.envelope, playlist: arrange.playlist(entry.plays, file.header) }
+  envelope = arrange.ramps(entry, file.header.sample_rate)
+  Source { file, envelope, playlist: arrange.plays(entry.plays, file.header) }
 }
 
 fn read_sheet(folder: Readable, name: Str) -> (io.Stat, Text) fails Problem | io.Error {

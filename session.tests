@@ -60,6 +60,11 @@ test "a refusal says what to mend" {
   (sheet_text, message) = each(
     ("# to do", "the mix sheet names no stems"),
     ("\nramp 1..2 to 0", "line 2 of the mix sheet: the ramp has no stem above it"),
+    // A sheet in samples is refused at its first mistake, and before any stem is opened.
+    (
+      "stem gone.stem gain 1\nramp 0..2 to 0\nramp 1..3 to 1\nfade",
+      "line 3 of the mix sheet: the ramp starts before the one above it has ended",
+    ),
     ("stem gone.stem gain 1", `"gone.stem": no such file or folder`),
     ("stem takes gain 1", "can't use takes: it isn't a regular file"),
     ("stem mix.sheet gain 1", "can't use mix.sheet: it doesn't begin with a stem's header"),
@@ -69,6 +74,11 @@ test "a refusal says what to mend" {
     ),
     (
       "stem short.stem gain 1\nstem slow.stem gain 1",
+      "can't use slow.stem: it's at 44100 Hz, and the first stem is at 48000 Hz",
+    ),
+    // This ramp is only backward at the odd stem's rate.
+    (
+      "stem short.stem gain 1\nstem slow.stem gain 1\nramp 45000..0:01 to 0",
       "can't use slow.stem: it's at 44100 Hz, and the first stem is at 48000 Hz",
     ),
   )

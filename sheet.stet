@@ -3,19 +3,29 @@
 //
 //     # The music ducks under the voice.
 //     stem host voice.stem gain 1
-//       play 200..end at 48000
+//       play 0:04.2..end at 0:01
 //     stem music.stem gain 0.8
 //       ramp 48000..96000 to 0.25
 import unicode
 import ./envelope { Envelope, Ramp }
 import ./fixed { Gain, max_gain, parse_gain, unity }
+import ./position { Position }
 import ./track { max_tracks }
 
-// A stem's file name, its gain over time, and its plays.
-pub data Entry { name: Text, envelope: Envelope, plays: List<PlayLine> = [] }
+// A stem's file name, its gain over time, and its plays. A time needs the stems' rate, so the first
+// ramp that has one, and each ramp after it, waits in `later_ramps`. The others are checked as
+// they're read, so that a sheet in samples is refused at its first mistake.
+pub data Entry {
+  name: Text,
+  envelope: Envelope,
+  later_ramps: List<RampLine> = [],
+  plays: List<PlayLine> = [],
+}
 
-// A play as it's written. `to` is none for `end`, and `start` is none if there's no `at`.
-pub data PlayLine { line: Int, from: Size, to: Size?, start: Size? }
+pub data RampLine { line: Int, start: Position, end: Position, target: Gain }
+
+// `to` is none for `end`, and `start` is none if there's no `at`.
+pub data PlayLine { line: Int, from: Position, to: Position?, start: Position? }
 
 pub type Mistake =
   | unknown_line
@@ -38,7 +48,7 @@ Mistake is Shown {
     match self {
       :unknown_line => "expected 'stem NAME gain GAIN', 'ramp START..END to GAIN', 'play FROM..TO' or 'play FROM..TO at START'"
       :bad_gain => "a gain has to be a number from 0 to {max_gain / unity}, such as 0.5"
-      :bad_position => "a position has to be a whole number of samples, up to 2^56. A play's TO may be 'end', and the play has to end within what a file can hold"
+      :bad_position => "a position has to be a whole number of samples, or a time as M:SS or H:MM:SS with up to nine decimals, and no later than sample 2^56. A play's TO may be 'end', and the play has to end within what a file can hold"
       :backward_ramp => "the ramp ends before it starts"
       :overlapping_ramp => "the ramp starts before the one above it has ended"
       :ramp_without_stem => "the ramp has no stem above it"
@@ -128,10 +138,7 @@ fn add_line(edit entries: List<Entry>, edit is_under_commented_stem: Bool, numbe
       is_under_commented_stem = false
     }
     ["ramp", range, "to", target] => {
-      ramp = read_ramp(range, target)
-      if is_under_commented_stem { fail :ramp_under_commented_stem }
-      edit entry = entries.last() else fail :ramp_without_stem
-      if not entry.envelope.add(ramp) { fail :overlapping_ramp }
+      add_ramp(edit entries, is_under_commented_stem, read_ramp(number, range, target))
     }
     ["play", range] =>
       add_play(edit entries, is_under_commented_stem, read_play(number, range, none))
@@ -140,6 +147,23 @@ fn add_line(edit entries: List<Entry>, edit is_under_commented_stem: Bool, numbe
     }
     else => fail :unknown_line
   }
+}
+
+fn add_ramp(edit entries: List<Entry>, is_under_commented_stem: Bool, ramp: RampLine)
+    fails Mistake {
+  if is_under_commented_stem { fail :ramp_under_commented_stem }
+  edit entry = entries.last() else fail :ramp_without_stem
+  if entry.later_ramps.is_empty() and (ramp.start, ramp.end) is (:sample(start), :sample(end)) {
+    extend(edit entry.envelope, start, end, ramp.target)
+  } else {
+    entry.later_ramps.push(ramp)
+  }
+}
+
+// Adds a ramp once its samples are known.
+pub fn extend(edit envelope: Envelope, start: Size, end: Size, target: Gain) fails Mistake {
+  if end < start { fail :backward_ramp }
+  if not envelope.add(Ramp { start, end, target }) { fail :overlapping_ramp }
 }
 
 fn add_play(edit entries: List<Entry>, is_under_commented_stem: Bool, play: PlayLine)
@@ -156,12 +180,14 @@ fn is_commented_stem(line: Str) -> Bool {
   comment.words().first() == "stem" and comment.words().has("gain")
 }
 
-fn read_ramp(range: Str, target: Str) -> Ramp fails Mistake {
+fn read_ramp(line: Int, range: Str, target: Str) -> RampLine fails Mistake {
   (first, last) = range.cut_text("..")
   end = read_position(last else fail :unknown_line)
   start = read_position(first)
-  if end < start { fail :backward_ramp }
-  Ramp { start, end, target: read_gain(target) }
+
+  // This comes ahead of a bad gain or a missing stem, wherever it can be known.
+  if (start, end) is (:sample(from), :sample(to)) and to < from { fail :backward_ramp }
+  RampLine { line, start, end, target: read_gain(target) }
 }
 
 fn read_play(line: Int, range: Str, start_word: Str?) -> PlayLine fails Mistake {
@@ -170,9 +196,8 @@ fn read_play(line: Int, range: Str, start_word: Str?) -> PlayLine fails Mistake 
   PlayLine { line, from: read_position(first), to, start: start_word.map(read_position) }
 }
 
-fn read_position(word: Str) -> Size fails Mistake {
-  number = word.parse_digits(10) else fail :bad_position
-  Size.of(number) else fail :bad_position
+fn read_position(word: Str) -> Position fails Mistake {
+  position.parse(word) else fail :bad_position
 }
 
 fn read_gain(word: Str) -> Gain fails Mistake { parse_gain(word) else fail :bad_gain }

@@ -23,15 +23,15 @@ test "each ramp goes to the stem above it" {
 test "each play goes to the stem above it, among its ramps" {
   text = """
     stem voice.stem gain 1
-      play 4..6 at 1
+      play 4..6 at 1:30.25
       ramp 0..8 to 0
       play 0..end
     stem music.stem gain 1
     """
 
   plays = [
-    PlayLine { line: 2, from: 4, to: 6, start: 1 },
-    PlayLine { line: 4, from: 0, to: none, start: none },
+    PlayLine { line: 2, from: :sample(4), to: :sample(6), start: :time(90, 250_000_000) },
+    PlayLine { line: 4, from: :sample(0), to: none, start: none },
   ]
 
   expect parse(text) == [
@@ -74,6 +74,7 @@ test "a mistake is reported with its line" {
     ("play 0..3 at -1", Mistake.bad_position),
     ("play 0..72057594037927937", Mistake.bad_position),
     ("ramp 40..30 to 1", Mistake.backward_ramp),
+    ("ramp 40..30 to 65", Mistake.backward_ramp),
     ("ramp 19..30 to 1", Mistake.overlapping_ramp),
     ("ramp 0..5 to 1", Mistake.overlapping_ramp),
     ("stem a gain 2", Mistake.repeated_stem),
