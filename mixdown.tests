@@ -3,7 +3,8 @@ import system { Disk, FakeDisk, Fs }
 import tasks
 import unix { FileControl, FileInfo }
 import ./fixed { max_gain, max_sample, min_sample, unity }
-import ./helpers { Sketch, decimal, envelope_of, steady, stem_file }
+import ./helpers { Sketch, decimal, envelope_of, playlist_of, steady, stem_file }
+import ./stem { Length }
 
 with Fs, Disk, FileInfo, FileControl = FakeDisk.new()
 
@@ -585,4 +586,128 @@ test "times that round to the same sample are the same" {
 
   _ = render_to("out.stem")
   expect Fs.files.get("out.stem") == stem_file([10, 20, 30, 40, 50, 60, 20])
+}
+
+// A stem to generate, with plays that are short enough to meet each other and the block edges.
+data CutSketch { whole: Sketch, plays: List<(u8, u8, u8)> }
+
+// Each play is where it's from and to in the stem, and where it starts in the mix.
+fn CutSketch.placed(self) -> List<(Length, Length, Length)> {
+  length = @whole.track().samples.size
+  var placed = List<(Length, Length, Length)>(), end = 0
+  if length == 0 { return placed }
+  for (first, count, gap) in @plays {
+    from = Int(first) % length
+    to = min(from + count % 12 + 1, length)
+    start = end + [0, 0, 1, 2, 23][gap % 5]
+    placed.push((from, to, start))
+    end = start + (to - from)
+  }
+
+  placed
+}
+
+fn CutSketch.by_hand(self) -> Track {
+  whole = @whole.track()
+  if @placed().is_empty() { return whole }
+  Track { envelope: whole.envelope, samples: plain.cut(whole.samples, playlist_of(@placed())) }
+}
+
+// Writes the stems uncut, and a sheet whose plays and ramps take turns. `spell` writes a position.
+fn write_cuts(sketches: [CutSketch], sample_rate: SampleRate, spell: fn(Int) -> Text) {
+  var text = ""
+  for index, sketch in sketches {
+    whole = sketch.whole.track()
+    plays = sketch.placed()
+    Fs.write_file("{index}.stem", stem_file(whole.samples, sample_rate))
+    text.add("stem {index}.stem gain {decimal(whole.envelope.initial)}\n")
+    var end = 0
+    for turn in 0..max(plays.size, whole.envelope.ramps.size) {
+      if plays.get(turn) is some((from, to, start)) {
+        last = if to == whole.samples.size and turn % 3 != 1 { "end" } else { spell(to) }
+        place = if start == end and turn % 3 != 2 { "" } else { " at {spell(start)}" }
+        text.add("play {spell(from)}..{last}{place}\n")
+        end = start + (to - from)
+      }
+
+      if whole.envelope.ramps.get(turn) is some(ramp) {
+        text.add("ramp {spell(ramp.start)}..{spell(ramp.end)} to {decimal(ramp.target)}\n")
+      }
+    }
+  }
+
+  Fs.write_file("mix.sheet", text)
+}
+
+test "plays give the same bytes and report as stems that are cut by hand" (
+  first: CutSketch,
+  others: List<CutSketch>,
+  size: u8,
+) {
+  sketches = [first] + others.first_items(3)
+  write_tracks(sketches.map(sketch => sketch.by_hand()))
+  expected = render_to("by hand.stem", block_size: 65_536)
+  needed_bytes = Fs.files["by hand.stem"].size
+  write_cuts(sketches, 48_000, at => "{at}")
+
+  changes = Disk.changes_tried
+  expect render_to("out.stem", needed_bytes - 1) fails Problem.over_cap(over)
+    and over.needed_bytes == needed_bytes
+
+  expect Disk.changes_tried == changes
+  for block_size in [Int(size % 20) + 1, 65_536] {
+    expect render_to("out.stem", needed_bytes, block_size) == expected
+    expect Fs.files["out.stem"] == Fs.files["by hand.stem"]
+  }
+}
+
+// A time that's this many tenths of a sample after sample `at`.
+fn time_near(at: Int, tenths: Int, sample_rate: Int) -> Text {
+  nanos = max(10 * at + tenths, 0) * 100_000_000 / sample_rate
+  seconds = nanos / 1_000_000_000
+  "{seconds / 60}:{(seconds % 60).zero_pad(2)}.{(nanos % 1_000_000_000).zero_pad(9)}"
+}
+
+test "a time gives the same mix as its sample number" (
+  first: CutSketch,
+  others: List<CutSketch>,
+  rate_choice: u8,
+  seed: u8,
+) {
+  sketches = [first] + others.first_items(2)
+  sample_rate = [SampleRate(1), 7, 44_100, 48_000, 192_000][rate_choice % 5]
+  write_cuts(sketches, sample_rate, at => "{at}")
+  expected = render_to("in samples.stem", block_size: 16)
+
+  // Times come on either side of their samples, and some positions stay as numbers.
+  var count = Int(seed)
+  write_cuts(sketches, sample_rate, at => {
+    count += 1
+    if count % 7 < 2 { "{at}" } else { time_near(at, count % 9 - 4, sample_rate) }
+  })
+
+  expect render_to("out.stem", block_size: 16) == expected
+  expect Fs.files["out.stem"] == Fs.files["in samples.stem"]
+}
+
+test "commenting out a stem's line gives no other stem its plays" {
+  lines = ["stem voice.stem gain 1", "play 0..1", "# stem sting.stem gain 1"]
+  between = each("", "# a note", "#   play 0..1", "#   ramp 0..1 to 0")
+  write_short_stems("{lines.join("\n")}\n{between}\nplay 1..2")
+  expect render_to("out.stem") fails Problem.bad_sheet(bad)
+    and bad == BadLine { line: 5, mistake: :play_under_commented_stem }
+
+  write_short_stems("{lines.join("\n")}\n{between}\nstem loud.stem gain 1\nplay 0..1 at 1")
+  _ = render_to("out.stem")
+  expect Fs.files.get("out.stem") == stem_file([10, 100])
+}
+
+// The render takes five reads: the header, and then four plays in the one block.
+test "a take that's swapped in between two plays of a block isn't spliced in" {
+  Fs.write_file("0.stem", stem_file(List.filled(40, Sample(1))))
+  Fs.write_file("mix.sheet", "stem 0.stem gain 1\n" + "play 5..6\n".repeat(4))
+  Fs.write_file("out.stem", "old")
+  from_read = each(2..5)
+  message = refusal_during("out.stem", () => swap_for_a_while("0.stem", from_read, from_read + 1))
+  expect message == "the file 0.stem changed during the render" and has_old_mix()
 }

@@ -6,6 +6,7 @@ import ../envelope { Envelope, Ramp }
 import ../fixed { Gain, Sample, unity }
 import ../mixdown { Output, Problem, Report, Stem }
 import ../plain
+import ../playlist { Play, Playlist }
 import ../track { Track, max_tracks }
 
 const sample_rate = 48_000
@@ -49,6 +50,28 @@ fn matches_plain(folder: Path, stem_count: Size, length: Size) {
   }
 }
 
+// Takes 2,000 parts of a five-minute stem, out of order, with a gap after every tenth.
+fn matches_cut_by_hand(folder: Path) {
+  stored = noise(1, 5 * 60 * sample_rate)
+  io.save("{folder}/voice.stem", Stem { sample_rate, samples: stored }.encode(), durable: false)
+  var playlist = Playlist.new(), sheet = "stem voice.stem gain 1\n"
+  for index in 0..2000 {
+    second = index * 7 % 290
+    from = second * sample_rate + sample_rate / 4
+    to = from + 1 + index * index % 14_000
+    start = playlist.length() + if index % 10 == 0 { 70_000 } else { 0 }
+    check(playlist.add(Play { from, to, start }), "the plays are in order")
+    sheet.add("play {second / 60}:{(second % 60).zero_pad(2)}.25..{to} at {start}\n")
+  }
+
+  io.save("{folder}/mix.sheet", sheet)
+  expected = Stem { sample_rate, samples: plain.cut(stored, playlist) }.encode()
+  for block_size in [1009, 65_536] {
+    _ = render_in(folder, "out.stem", block_size)
+    check(io.read("{folder}/out.stem") == expected, "the file holds the stem as it's cut by hand")
+  }
+}
+
 fn refusal(folder: Path, stem_name: Str, output_name: Str) -> Text {
   io.save("{folder}/mix.sheet", "stem {stem_name} gain 0.5")
   _ = render_in(folder, output_name) catch e { return "{e}" }
@@ -82,5 +105,6 @@ fn refuses_links_and_pipes(folder: Path) {
 fn main() {
   io.with_temp_folder(folder => matches_plain(folder, 4, 5 * 60 * sample_rate))
   io.with_temp_folder(folder => matches_plain(folder, max_tracks, 10_000))
+  io.with_temp_folder(folder => matches_cut_by_hand(folder))
   io.with_temp_folder(folder => refuses_links_and_pipes(folder))
 }
