@@ -144,8 +144,15 @@ pub fn Source.read(self, folder: Readable, start: Length, end: Length) -> List<S
     if play.start >= end { break }
     (first, stop) = (max(play.start, start), min(play.end(), end))
     from = play.from + (first - play.start)
-    samples.grow_to(first - start, 0)
-    samples.append(@file.read(folder, from, from + (stop - first)))
+    piece = @file.read(folder, from, from + (stop - first))
+
+    // Most blocks are all one piece, and this saves copying it.
+    if first == start {
+      samples = piece
+    } else {
+      samples.grow_to(first - start, 0)
+      samples.append(piece)
+    }
   }
 
   samples
