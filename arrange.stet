@@ -1,13 +1,21 @@
 // Works out the part of a sheet that depends on its stems' headers.
-import ./envelope { Envelope }
+import ./envelope { Envelope, Ramp }
 import ./playlist { Play, Playlist }
 import ./position { Position }
 import ./sheet { BadLine, Entry, Mistake, PlayLine, RampLine }
 import ./stem { Header, SampleRate, max_length }
 
 pub fn ramps(entry: Entry, sample_rate: SampleRate) -> Envelope fails BadLine {
+  claim if succeeds {
+    has_ramps(result, entry.envelope, entry.later_ramps, sample_rate)
+  }
+
+  claim if fails bad { is_bad_ramp(bad, entry, sample_rate) }
+
   var envelope = copy entry.envelope
-  for written in entry.later_ramps {
+  for index, written in entry.later_ramps {
+    invariant has_ramps(envelope, entry.envelope, entry.later_ramps[..index], sample_rate)
+
     add_ramp(edit envelope, written, sample_rate) catch mistake {
       fail BadLine { line: written.line, mistake }
     }
@@ -22,9 +30,19 @@ fn add_ramp(edit envelope: Envelope, written: RampLine, sample_rate: SampleRate)
 }
 
 pub fn plays(lines: [PlayLine], header: Header) -> Playlist fails BadLine {
+  claim if succeeds { has_plays(result, lines, header) }
+  claim if fails bad { is_bad_play(bad, lines, header) }
+
+  // No play reaches outside its stem.
+  claim if succeeds { result.is_within(header.length) }
+
   if lines.is_empty() { return Playlist.whole(header.length) }
   var placed = Playlist.new()
-  for written in lines {
+  for index, written in lines {
+    invariant are_placed(placed.plays, lines[..index], header)
+    invariant placed.length() == end_of(lines[..index], header)
+    invariant placed.is_within(header.length)
+
     add_play(edit placed, written, header) catch mistake {
       fail BadLine { line: written.line, mistake }
     }
@@ -46,4 +64,108 @@ fn add_play(edit placed: Playlist, written: PlayLine, header: Header) fails Mist
 
 fn sample_of(given: Position, sample_rate: SampleRate) -> Size fails Mistake {
   given.to_sample(sample_rate) else fail :bad_position
+}
+
+// The claims above are written in these terms. They only know a position by its nearest sample, so
+// a time counts just as that sample's number would.
+
+// Whether the envelope is `first` with these ramps after its own.
+pub spec fn has_ramps(envelope: Envelope, first: Envelope, lines: [RampLine], rate: Int) -> Bool {
+  envelope.initial == first.initial
+    and envelope.ramps.size == first.ramps.size + lines.size
+    and envelope.ramps[..first.ramps.size] == first.ramps
+    and every i, written in lines {
+      is_ramp_of(envelope.ramps[first.ramps.size + i], written, rate)
+    }
+}
+
+spec fn is_ramp_of(ramp: Ramp, written: RampLine, rate: Int) -> Bool {
+  ramp.start == written.start.nearest(rate)
+    and ramp.end == written.end.nearest(rate)
+    and ramp.target == written.target
+}
+
+// Whether one of the stem's ramps is on this line, and really has this mistake.
+pub spec fn is_bad_ramp(bad: BadLine, entry: Entry, rate: Int) -> Bool {
+  any i, written in entry.later_ramps {
+    written.line == bad.line
+      and has_ramp_mistake(bad.mistake, entry.envelope, entry.later_ramps[..i], written, rate)
+  }
+}
+
+spec fn has_ramp_mistake(
+  mistake: Mistake,
+  first: Envelope,
+  above: [RampLine],
+  written: RampLine,
+  rate: Int,
+) -> Bool {
+  (start, end) = (written.start.nearest(rate), written.end.nearest(rate))
+  match mistake {
+    :bad_position => max(start, end) > 1 << 56
+    :backward_ramp => end < start
+    :overlapping_ramp => if above.last() is some(previous) {
+      start < previous.end.nearest(rate)
+    } else {
+      first.ramps.last() is some(previous) and start < previous.end
+    }
+    else => false
+  }
+}
+
+// Whether the playlist has just these plays, or is the whole stem if there are none.
+pub spec fn has_plays(playlist: Playlist, lines: [PlayLine], header: Header) -> Bool {
+  if lines.is_empty() {
+    playlist == Playlist.whole(header.length)
+  } else {
+    are_placed(playlist.plays, lines, header)
+  }
+}
+
+spec fn are_placed(placed: [Play], lines: [PlayLine], header: Header) -> Bool {
+  placed.size == lines.size and every i, written in lines {
+    placed[i].from == written.from.nearest(header.sample_rate)
+      and placed[i].to == to_of(written, header)
+      and placed[i].start == start_of(written, end_of(lines[..i], header), header)
+  }
+}
+
+spec fn to_of(written: PlayLine, header: Header) -> Int {
+  if written.to is some(given) { given.nearest(header.sample_rate) } else { header.length }
+}
+
+spec fn start_of(written: PlayLine, previous_end: Int, header: Header) -> Int {
+  if written.start is some(given) { given.nearest(header.sample_rate) } else { previous_end }
+}
+
+// Where the last of these plays ends in the mix.
+spec fn end_of(lines: [PlayLine], header: Header) -> Int {
+  last = lines.last() else return 0
+  start = start_of(last, end_of(lines[..lines.size - 1], header), header)
+  start + to_of(last, header) - last.from.nearest(header.sample_rate)
+}
+
+// Whether one of these plays is on this line, and really has this mistake.
+pub spec fn is_bad_play(bad: BadLine, lines: [PlayLine], header: Header) -> Bool {
+  any i, written in lines {
+    written.line == bad.line
+      and has_play_mistake(bad.mistake, written, end_of(lines[..i], header), header)
+  }
+}
+
+spec fn has_play_mistake(
+  mistake: Mistake,
+  written: PlayLine,
+  previous_end: Int,
+  header: Header,
+) -> Bool {
+  (from, to) = (written.from.nearest(header.sample_rate), to_of(written, header))
+  start = start_of(written, previous_end, header)
+  match mistake {
+    :bad_position => max(from, max(to, start)) > 1 << 56 or 16 + 3 * (start + to - from) > 1 << 56
+    :play_past_end(length) => length == header.length and (from > length or to > length)
+    :empty_play => to <= from
+    :overlapping_play => start < previous_end
+    else => false
+  }
 }

@@ -148,6 +148,21 @@ pub fn render(
     session.check_unchanged(stems)
   })
 
+  prove any bounce.write_mix(_, _, _, _) returned written {
+    stem.has_header(written.bytes, header.sample_rate, header.length)
+      and written.bytes.size == 16 + 3 * header.length
+      and written.levels == levels
+  }
+
+  prove every bounce.write_mix(_, _, _, _) returned written {
+    every tracks: List<Track> {
+      if session.holds(stems, tracks) {
+        stem.is_file_of(written.bytes, header.sample_rate, plain.mix(tracks).samples)
+          and written.levels == plain.mix(tracks).levels
+      }
+    }
+  }
+
   Report { sample_rate: header.sample_rate, length: header.length, levels }
 }
 

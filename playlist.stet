@@ -47,9 +47,16 @@ pub fn Playlist.count_ended(self, at: Length) -> Size {
   @plays.partition_point(play => play.end() <= at)
 }
 
+// Whether a stem of this length has all that's played.
+pub spec fn Playlist.is_within(self, length: Int) -> Bool {
+  every play in @plays { play.to <= length }
+}
+
 // Whether `heard` is what cutting and padding the `stored` samples by hand would give.
 pub spec fn Playlist.is_cut(self, stored: [Sample], heard: [Sample]) -> Bool {
-  heard.size == @length() and every at in 0..heard.size { @is_heard_at(stored, at, heard[at]) }
+  @is_within(stored.size)
+    and heard.size == @length()
+    and every at in 0..heard.size { @is_heard_at(stored, at, heard[at]) }
 }
 
 // Whether this is the sample that a play puts at `at` in the mix, or silence if none is on then.

@@ -42,11 +42,33 @@ fn parse_nanos(digits: Str) -> Nanos? {
 
 // The nearest sample, with a half going up, or none if that's past 2^56.
 pub fn Position.to_sample(self, sample_rate: SampleRate) -> Size? {
+  claim if result is some(number) {
+    number == @nearest(sample_rate)
+  } else {
+    @nearest(sample_rate) > 1 << 56
+  }
+
+  // A cue is never out by more than half a sample, and is only that far out if it's late.
+  claim if self is :time(seconds, nanos) and result is some(number) {
+    -500_000_000
+      < number * 1_000_000_000 - (seconds * 1_000_000_000 + nanos) * sample_rate
+      <= 500_000_000
+  }
+
   match self {
     :sample(number) => number
     :time(seconds, nanos) => {
       within_second = (nanos * Int(sample_rate) + nanos_per_second / 2) / nanos_per_second
       Size.of(i128(seconds) * sample_rate + within_second)
     }
+  }
+}
+
+// The sample that a position means, as the claims define it. It has no limit.
+pub spec fn Position.nearest(self, sample_rate: Int) -> Int {
+  match self {
+    :sample(number) => number
+    :time(seconds, nanos) =>
+      (2 * (seconds * 1_000_000_000 + nanos) * sample_rate + 1_000_000_000).floor_div(2_000_000_000)
   }
 }

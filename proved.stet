@@ -2,6 +2,7 @@
 import ./envelope { Envelope }
 import ./fixed { Sample }
 import ./plain
+import ./playlist { Playlist }
 import ./stem { is_file_of }
 
 // A ramp is at the old level at its start, and stays between that and its target until its end.
@@ -23,4 +24,9 @@ pub proof fn ramp_keeps_its_course(envelope: Envelope, index: Size, at: Size) {
 pub proof fn samples_fix_the_file(a: [u8], b: [u8], sample_rate: Int, samples: [Sample]) {
   require is_file_of(a, sample_rate, samples), is_file_of(b, sample_rate, samples)
   claim a == b
+}
+
+// A stem with no plays is heard just as it's stored.
+pub proof fn whole_stem_is_uncut(stored: [Sample], heard: [Sample]) {
+  claim Playlist.whole(stored.size).is_cut(stored, heard) == (heard == stored)
 }

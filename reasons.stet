@@ -1,6 +1,7 @@
 // What makes each refusal true, in terms of what the folder has answered. Only claims use these.
 import grants { Readable }
 import io
+import ./arrange
 import ./problem { Problem }
 import ./session { StemFile }
 import ./sheet
@@ -9,7 +10,8 @@ import ./stem
 // Whether the sheet or a stem that's on it really has this problem.
 pub spec fn is_in_folder(problem: Problem, folder: Readable, sheet_name: Str) -> Bool {
   match problem {
-    :bad_sheet(bad) => any sheet.parse(_) failed found { found == bad }
+    :bad_sheet(bad) =>
+      (any sheet.parse(_) failed found { found == bad }) or is_misplaced(folder, bad)
     :no_stems => any sheet.parse(_) returned entries { entries.is_empty() }
     :bad_stem(bad) => is_listed(bad.name) and has_flaw(folder, bad.name, bad.flaw)
     :different_rate(odd) => odd.sample_rate != odd.expected
@@ -30,6 +32,22 @@ pub spec fn is_in_file(problem: Problem, folder: Readable, name: Str) -> Bool {
     :not_a_file(refused) => refused == name and is_irregular(folder, name)
     else => false
   }
+}
+
+// Whether a ramp or a play has this mistake, going by the header of its stem.
+spec fn is_misplaced(folder: Readable, bad: sheet.BadLine) -> Bool {
+  any sheet.parse(_) returned entries {
+    any entry in entries {
+      any file: StemFile {
+        file.name == entry.name and file.is_from(folder) and has_mistake(entry, file.header, bad)
+      }
+    }
+  }
+}
+
+pub spec fn has_mistake(entry: sheet.Entry, header: stem.Header, bad: sheet.BadLine) -> Bool {
+  arrange.is_bad_ramp(bad, entry, header.sample_rate)
+    or arrange.is_bad_play(bad, entry.plays, header)
 }
 
 spec fn is_listed(name: Str) -> Bool {

@@ -15,7 +15,13 @@ import ./track { Track, max_tracks }
 pub data StemFile { name: Text, header: Header, stat: io.Stat }
 
 // A stem, and how the sheet has it heard.
-pub data Source { file: StemFile, envelope: Envelope, playlist: Playlist }
+pub type Source {
+  pub readonly file: StemFile,
+  pub readonly envelope: Envelope,
+  pub readonly playlist: Playlist,
+}
+  // No play goes past the end of the stem.
+  claim @playlist.is_within(@file.header.length)
 
 pub type Session { sheet_name: Text, sheet_stat: io.Stat, pub readonly sources: List<Source> }
   where 1 <= sources.size <= max_tracks
@@ -26,7 +32,8 @@ pub type Session { sheet_name: Text, sheet_stat: io.Stat, pub readonly sources: 
 
 // Reads the sheet and each stem's header, and checks that they can be mixed. It reads no samples.
 pub fn Session.open(folder: Readable, sheet_name: Str) -> Session fails Problem | io.Error {
-  // The session has each stem on the sheet and no other, with its gains and its own header.
+  // The session has each stem on the sheet and no other, with its gains, its plays and its own
+  // header.
   claim before sheet.parse(text) {
     sheet.parse never called
       and any Readable.read_text(asked, name, _) returned found {
@@ -51,7 +58,7 @@ pub fn Session.open(folder: Readable, sheet_name: Str) -> Session fails Problem 
 
   (sheet_stat, text) = read_sheet(folder, sheet_name)
   entries = sheet.parse(text) catch bad { fail Problem.bad_sheet(bad) }
-  files = entries.map(entry => open_stem(folder, entry.name))
+  files = open_stems(folder, entries)
   expected = files.first()?.header.sample_rate else fail Problem.no_stems
 
   // Nothing is resampled, so a stem at another rate would play at the wrong pitch.
@@ -60,17 +67,35 @@ pub fn Session.open(folder: Readable, sheet_name: Str) -> Session fails Problem 
     fail Problem.different_rate(DifferentRate { name: odd.name, sample_rate, expected })
   }
 
-  sources = List.filled_by(files.size, i => source_of(entries[i], files[i])) catch bad {
-    fail Problem.bad_sheet(bad)
-  }
-
-  prove are_listed(sources, entries)
+  sources = sources_of(entries, files) catch bad { fail Problem.bad_sheet(bad) }
   Session { sheet_name, sheet_stat, sources }
 }
 
-fn source_of(entry: sheet.Entry, file: StemFile) -> Source fails sheet.BadLine {
-  envelope = arrange.ramps(entry, file.header.sample_rate)
-  Source { file, envelope, playlist: arrange.plays(entry.plays, file.header) }
+fn sources_of(entries: [sheet.Entry], files: [StemFile]) -> List<Source> fails sheet.BadLine {
+  require entries.size == files.size
+  claim if succeeds {
+    result.size == files.size
+      and every i, source in result { source.file == files[i] and source.is_arranged(entries[i]) }
+  }
+
+  claim if fails bad {
+    any i, file in files { reasons.has_mistake(entries[i], file.header, bad) }
+  }
+
+  var sources = List<Source>()
+  for index, file in files {
+    invariant sources.size == index
+      and every i, source in sources { source.file == files[i] and source.is_arranged(entries[i]) }
+
+    envelope = arrange.ramps(entries[index], file.header.sample_rate)
+    sources.push(Source {
+      file,
+      envelope,
+      playlist: arrange.plays(entries[index].plays, file.header),
+    })
+  }
+
+  sources
 }
 
 fn read_sheet(folder: Readable, name: Str) -> (io.Stat, Text) fails Problem | io.Error {
@@ -79,6 +104,21 @@ fn read_sheet(folder: Readable, name: Str) -> (io.Stat, Text) fails Problem | io
 
   stat = stat_file(folder, name)
   (stat, folder.read_text(name))
+}
+
+fn open_stems(folder: Readable, entries: [sheet.Entry]) -> List<StemFile> fails Problem | io.Error {
+  claim if succeeds {
+    result.size == entries.size
+      and every i, file in result { file.name == entries[i].name and file.is_from(folder) }
+  }
+
+  claim if fails Problem(problem) {
+    any entry in entries { reasons.is_in_file(problem, folder, entry.name) }
+  }
+
+  claim if fails io.Error(error) { reasons.is_read_error(error) }
+
+  entries.map(entry => open_stem(folder, entry.name))
 }
 
 fn open_stem(folder: Readable, name: Str) -> StemFile fails Problem | io.Error {
@@ -139,7 +179,17 @@ pub fn Source.read(self, folder: Readable, start: Length, end: Length) -> List<S
   claim if fails io.Error(error) { reasons.is_read_error(error) }
 
   var samples = List<Sample>()
-  for index in @playlist.count_ended(start)..@playlist.plays.size {
+  ended = @playlist.count_ended(start)
+  for index in ended..@playlist.plays.size {
+    // The samples reach to the end of the last play that was read, or of the block.
+    invariant samples.size
+      == if index == ended { 0 } else { min(@playlist.plays[index - 1].end(), end) - start }
+    invariant every stored: List<Sample> {
+      if @file.holds(folder, stored) {
+        every i, sample in samples { @playlist.is_heard_at(stored, start + i, sample) }
+      }
+    }
+
     play = @playlist.plays[index]
     if play.start >= end { break }
     (first, stop) = (max(play.start, start), min(play.end(), end))
@@ -152,6 +202,18 @@ pub fn Source.read(self, folder: Readable, start: Length, end: Length) -> List<S
     } else {
       samples.grow_to(first - start, 0)
       samples.append(piece)
+    }
+  }
+
+  prove every play in @playlist.plays {
+    play.end() <= start + samples.size or end <= play.start or start + samples.size == end
+  }
+
+  prove every stored: List<Sample> {
+    if @file.holds(folder, stored) {
+      every i in 0..end - start {
+        @playlist.is_heard_at(stored, start + i, samples.get(i) else 0)
+      }
     }
   }
 
@@ -236,12 +298,18 @@ pub spec fn Session.is_input(self, stat: io.Stat) -> Bool {
 
 spec fn are_listed(sources: [Source], entries: [sheet.Entry]) -> Bool {
   sources.size == entries.size and every i, entry in entries {
-    sources[i].file.name == entry.name and sources[i].envelope == entry.envelope
+    sources[i].file.name == entry.name and sources[i].is_arranged(entry)
   }
 }
 
+// Whether the stem has the entry's gains and plays.
+spec fn Source.is_arranged(self, entry: sheet.Entry) -> Bool {
+  arrange.has_ramps(@envelope, entry.envelope, entry.later_ramps, @file.header.sample_rate)
+    and arrange.has_plays(@playlist, entry.plays, @file.header)
+}
+
 // Whether the folder has given these details and this header for the stem, and the two agree.
-spec fn StemFile.is_from(self, folder: Readable) -> Bool {
+pub spec fn StemFile.is_from(self, folder: Readable) -> Bool {
   has_stat(folder, @name, @stat)
     and @stat.kind == :file
     and @stat.size == 16 + 3 * @header.length

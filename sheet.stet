@@ -70,13 +70,19 @@ pub data BadLine { line: Int, mistake: Mistake }
 pub fn parse(text: Str) -> List<Entry> fails BadLine {
   claim if succeeds { result.size <= max_tracks and has_no_repeats(result) }
 
-  // No ramp is taken from under a commented-out stem, and no other line is refused as one.
+  // No ramp or play is taken from under a commented-out stem, and no other line is refused as one.
   claim if succeeds {
-    every index in 0..lines_in(text).size { not is_stray_ramp(lines_in(text), index) }
+    every index in 0..lines_in(text).size {
+      not is_stray(lines_in(text), index, "ramp") and not is_stray(lines_in(text), index, "play")
+    }
   }
 
   claim if fails BadLine(bad) and bad.mistake is :ramp_under_commented_stem {
-    is_stray_ramp(lines_in(text), bad.line - 1)
+    is_stray(lines_in(text), bad.line - 1, "ramp")
+  }
+
+  claim if fails BadLine(bad) and bad.mistake is :play_under_commented_stem {
+    is_stray(lines_in(text), bad.line - 1, "play")
   }
 
   var entries = List<Entry>(), is_under_commented_stem = false
@@ -84,7 +90,9 @@ pub fn parse(text: Str) -> List<Entry> fails BadLine {
   lines = lines_in(text)
   for index, line in lines {
     invariant is_under_commented_stem == follows_commented_stem(lines, index)
-    invariant every earlier in 0..index { not is_stray_ramp(lines, earlier) }
+    invariant every earlier in 0..index {
+      not is_stray(lines, earlier, "ramp") and not is_stray(lines, earlier, "play")
+    }
 
     add_line(edit entries, edit is_under_commented_stem, index + 1, line.trim()) catch mistake {
       fail BadLine { line: index + 1, mistake }
@@ -97,9 +105,9 @@ pub fn parse(text: Str) -> List<Entry> fails BadLine {
 // Some editors begin a text file with a byte order mark.
 fn lines_in(text: Str) -> List<Str> { text.trim_prefix("\u{feff}").lines() }
 
-spec fn is_stray_ramp(lines: [Str], index: Int) -> Bool {
+spec fn is_stray(lines: [Str], index: Int, word: Str) -> Bool {
   0 <= index < lines.size
-    and begins_with(lines[index], "ramp")
+    and begins_with(lines[index], word)
     and follows_commented_stem(lines, index)
 }
 
