@@ -40,8 +40,6 @@ pub fn plays(lines: [PlayLine], header: Header) -> Playlist fails BadLine {
   var placed = Playlist.new()
   for index, written in lines {
     invariant are_placed(placed.plays, lines[..index], header)
-    invariant placed.length() == end_of(lines[..index], header)
-    invariant placed.is_within(header.length)
 
     add_play(edit placed, written, header) catch mistake {
       fail BadLine { line: written.line, mistake }

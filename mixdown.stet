@@ -148,6 +148,7 @@ pub fn render(
     session.check_unchanged(stems)
   })
 
+  // These carry what write_mix claims past the save, for the first claim above.
   prove any bounce.write_mix(_, _, _, _) returned written {
     stem.has_header(written.bytes, header.sample_rate, header.length)
       and written.bytes.size == 16 + 3 * header.length

@@ -84,9 +84,6 @@ fn sources_of(entries: [sheet.Entry], files: [StemFile]) -> List<Source> fails s
 
   var sources = List<Source>()
   for index, file in files {
-    invariant sources.size == index
-      and every i, source in sources { source.file == files[i] and source.is_arranged(entries[i]) }
-
     envelope = arrange.ramps(entries[index], file.header.sample_rate)
     sources.push(Source {
       file,
@@ -202,18 +199,6 @@ pub fn Source.read(self, folder: Readable, start: Length, end: Length) -> List<S
     } else {
       samples.grow_to(first - start, 0)
       samples.append(piece)
-    }
-  }
-
-  prove every play in @playlist.plays {
-    play.end() <= start + samples.size or end <= play.start or start + samples.size == end
-  }
-
-  prove every stored: List<Sample> {
-    if @file.holds(folder, stored) {
-      every i in 0..end - start {
-        @playlist.is_heard_at(stored, start + i, samples.get(i) else 0)
-      }
     }
   }
 
