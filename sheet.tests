@@ -89,6 +89,16 @@ test "a mistake is reported with its line" {
     and below == BadLine { line: 4, mistake: expected }
 }
 
+test "the messages for an unknown line and a bad position give each form" {
+  for form in ["stem NAME gain GAIN", "ramp START..END to GAIN", "play FROM..TO at START"] {
+    expect "{Mistake.unknown_line}".contains(form)
+  }
+
+  for form in ["number of samples", " M:SS", "H:MM:SS", "2^56", "'end'"] {
+    expect "{Mistake.bad_position}".contains(form)
+  }
+}
+
 test "a ramp needs a stem" {
   expect parse("ramp 1..2 to 0") fails BadLine { line: 1, mistake: :ramp_without_stem }
 }
