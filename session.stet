@@ -175,6 +175,12 @@ pub fn Source.read(self, folder: Readable, start: Length, end: Length) -> List<S
   claim if fails Problem(problem) { reasons.is_change(problem, @file, folder) }
   claim if fails io.Error(error) { reasons.is_read_error(error) }
 
+  // However many plays a block has, the stem is checked before and after they're read.
+  claim before Readable.read_bytes_at(_, _, _, _) { has_stat(folder, @file.name, @file.stat) }
+  claim if succeeds {
+    after Readable.read_bytes_at(_, _, _, _) returned _ { has_stat(folder, @file.name, @file.stat) }
+  }
+
   var samples = List<Sample>()
   ended = @playlist.count_ended(start)
   for index in ended..@playlist.plays.size {
