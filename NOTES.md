@@ -1,14 +1,14 @@
 # Notes
 
 ## Open questions
-None.
+- What should happen to a mix that a WAV can't describe? Its sizes and its bytes per second have four bytes each, so it holds at most 1,431,655,752 samples (8 hours 17 minutes at 48 kHz), at up to 1,431,655,765 Hz. The ticket doesn't say. For now such a mix is refused under a `.wav` name, since a player would get the wrong samples or rate from it (rule 15). It can still be saved raw.
 
 ## Rules that must always hold
 1. The block size never changes the mix. It's the one that I'd get a sample at a time, on any machine, even where a ramp crosses a block boundary.
 2. A mix that's too loud stops at full scale. It never wraps around.
 3. A ramp leaves the old level at its start, is at its target at its end, and never goes outside the two.
 4. The mix is as long as my longest stem. A stem with plays ends where its last play does.
-5. A mix that's too large for the cap is refused before anything is written, even if it's the plays that make it so.
+5. A mix that's too large for the cap is refused before anything is written, even if it's the plays that make it so, or a WAV's header and padding.
 6. The report gives the mix's real peak, and counts every clipped sample.
 7. A render changes nothing but the output file. It never leaves half a mix, and never replaces my sheet or a stem that's on it, unless I move one to the output's name after the last check, while the mix is being synced.
 8. Stems at different sample rates are never mixed, and nor is a stem or a sheet that's seen to change during the render.
@@ -18,6 +18,8 @@ None.
 12. Plays give the same bytes and report as if I'd cut and padded each stem by hand, at any block size.
 13. A time gives the same mix as its sample number.
 14. Memory doesn't grow with the length of a stem or a gap.
+15. A player gets from my WAV the same rate and samples that the raw mix has, and the report is the raw mix's.
+16. Only a name that ends in `.wav`, in capitals or small letters, gives a WAV. Under any other name the mix is raw, and none of a WAV's limits applies.
 
 ## Other rules
 - The stems are summed exactly and rounded once, with a half going up. There's no dither. Only that sum can clip, so loud stems that cancel out don't.
@@ -30,6 +32,8 @@ None.
 - A stem that's in the folder but not on the sheet is left out, and doesn't count toward the length.
 - One file under two names is mixed twice, as with a hard link or a linked subfolder.
 - Only `max_bytes` counts as the cap. A mix that's over a lower limit on the grant fails midway with an `io.Error`, and the old mix is kept.
+- A mix that's both too long for a WAV and over its cap is refused as too long, since a higher cap wouldn't help. A rate that's too high for a WAV is reported before either.
+- An output that's named just `.wav` is a WAV.
 - A sheet that has no stems, or gives the same name twice, is refused. A stem with no samples is fine.
 - A sheet is UTF-8, and may have a byte order mark and CR LF line ends. A stem's name may lead into a subfolder, but not out of the folder.
 - Only ASCII white space parts a line's words. But any Unicode space, such as a no-break one, may come between a commented-out stem's `#` and its first word.
