@@ -1,3 +1,4 @@
+import codec
 import ./envelope { Envelope, Ramp }
 import ./fixed { Gain, Sample, unity }
 import ./playlist { Play, Playlist }
@@ -45,6 +46,10 @@ pub fn Sketch.track(self) -> Track {
 
 pub fn stem_file(take samples: List<Sample>, sample_rate: SampleRate = 48_000) -> List<u8> {
   Stem { sample_rate, samples }.encode()
+}
+
+pub fn from_hex(text: Str) -> List<u8> {
+  codec.from_hex(text.words().list().join("")) else panic("not hex")
 }
 
 // Nine places are enough to tell each Gain from the next.

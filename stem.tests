@@ -1,7 +1,5 @@
-import codec
 import ./fixed { max_sample, min_sample }
-
-fn from_hex(text: Str) -> List<u8> { codec.from_hex(text.replace(" ", "")) else panic("not hex") }
+import ./helpers { from_hex }
 
 test "a stem has the bytes that the format gives" {
   stem = Stem { sample_rate: 48_000, samples: [0x12_3456, -1, max_sample, min_sample] }
