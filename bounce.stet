@@ -3,6 +3,7 @@ import grants { Readable }
 import io
 import ./bus { Bus, is_metered, sample_of }
 import ./fixed { Sample }
+import ./format { Format }
 import ./plain
 import ./problem { Problem }
 import ./reasons
@@ -19,9 +20,11 @@ pub type Bounced { pub readonly bytes: ProofOnly<List<u8>>, pub readonly levels:
 pub fn write_mix(
   session: Session,
   folder: Readable,
+  format: Format,
   block_size: BlockSize,
   write: fn([u8]) fails io.Error,
 ) -> Bounced fails Problem | io.Error {
+  require format.can_hold(session.header())
   claim if succeeds { result.bytes.size == 16 + 3 * session.header().length }
   claim if succeeds {
     has_header(result.bytes, session.header().sample_rate, session.header().length)
@@ -50,7 +53,7 @@ pub fn write_mix(
   header = session.header()
   var bytes: ProofOnly<List<u8>> = proof_only([]), levels = Levels {}, start: Length = 0
   spec var samples = List<Sample>()
-  write_piece(edit bytes, stem.encode_header(header), write)
+  write_piece(edit bytes, format.encode_header(header), write)
   while start < header.length {
     invariant start <= header.length and levels.clipped <= start and samples.size == start
     invariant has_header(bytes, header.sample_rate, header.length)
@@ -83,6 +86,7 @@ pub fn write_mix(
     start = end
   }
 
+  if format.is_padded(header.length) { write_piece(edit bytes, [0], write) }
   Bounced { bytes, levels }
 }
 

@@ -9,6 +9,7 @@ import grants { Readable, Writable }
 import io
 import ./bounce
 import ./fixed
+import ./format { Format }
 import ./plain
 import ./problem
 import ./reasons
@@ -48,8 +49,9 @@ pub fn Output.new(take folder: Writable, take name: Text, max_bytes: Size) -> Ou
 // `length` is the number of samples in the mix.
 pub data Report { sample_rate: SampleRate, length: Size, levels: Levels }
 
-// Mixes the stems that the sheet names, and saves the mix in the stems' own format. The output is
-// replaced all at once, so it's never left with part of a mix.
+// Mixes the stems that the sheet names, and saves the mix as a WAV if the output's name ends in
+// ".wav", in capitals or not, and otherwise in the stems' own format. The output is replaced all at
+// once, so it's never left with part of a mix.
 pub fn render(
   stems: Readable,
   output: Output,
@@ -64,7 +66,7 @@ pub fn render(
         and name == sheet_name
         and result.sample_rate == opened.header().sample_rate
         and result.length == opened.header().length
-        and any bounce.write_mix(_, _, _, _) returned written {
+        and any bounce.write_mix(_, _, _, _, _) returned written {
           stem.has_header(written.bytes, result.sample_rate, result.length)
             and written.bytes.size == 16 + 3 * result.length
             and every tracks: List<Track> {
@@ -127,7 +129,9 @@ pub fn render(
 
   session = Session.open(stems, sheet_name)
   header = session.header()
-  needed_bytes = stem.offset_of(header.length)
+  format = Format.of_name(output.name)
+  format.check(header)
+  needed_bytes = format.file_size(header)
   if needed_bytes > output.max_bytes {
     fail Problem.over_cap(OverCap { needed_bytes, max_bytes: output.max_bytes })
   }
@@ -141,21 +145,21 @@ pub fn render(
     // The save only goes through if this succeeds. By then the sheet and the stems are still the
     // files that the output was compared with, and are still under their own names.
     claim if succeeds {
-      after bounce.write_mix(_, _, _, _) returned _ { session.is_unchanged(stems) }
+      after bounce.write_mix(_, _, _, _, _) returned _ { session.is_unchanged(stems) }
     }
 
-    levels = bounce.write_mix(session, stems, block_size, write).levels
+    levels = bounce.write_mix(session, stems, format, block_size, write).levels
     session.check_unchanged(stems)
   })
 
   // These carry what write_mix claims past the save, for the first claim above.
-  prove any bounce.write_mix(_, _, _, _) returned written {
+  prove any bounce.write_mix(_, _, _, _, _) returned written {
     stem.has_header(written.bytes, header.sample_rate, header.length)
       and written.bytes.size == 16 + 3 * header.length
       and written.levels == levels
   }
 
-  prove every bounce.write_mix(_, _, _, _) returned written {
+  prove every bounce.write_mix(_, _, _, _, _) returned written {
     every tracks: List<Track> {
       if session.holds(stems, tracks) {
         stem.is_file_of(written.bytes, header.sample_rate, plain.mix(tracks).samples)

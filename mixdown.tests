@@ -3,7 +3,7 @@ import system { Disk, FakeDisk, Fs }
 import tasks
 import unix { FileControl, FileInfo }
 import ./fixed { max_gain, max_sample, min_sample, unity }
-import ./helpers { Sketch, decimal, envelope_of, playlist_of, steady, stem_file }
+import ./helpers { Sketch, decimal, envelope_of, from_hex, playlist_of, steady, stem_file }
 import ./stem { Length }
 
 with Fs, Disk, FileInfo, FileControl = FakeDisk.new()
@@ -710,4 +710,116 @@ test "a take that's swapped in between two plays of a block isn't spliced in" {
   from_read = each(2..5)
   message = refusal_during("out.stem", () => swap_for_a_while("0.stem", from_read, from_read + 1))
   expect message == "the file 0.stem changed during the render" and has_old_mix()
+}
+
+// What `stem voice.stem gain 1` gives as a WAV.
+fn voice_wav() -> List<u8> {
+  from_hex("""
+    52494646 36000000 57415645 666d7420 10000000 01000100
+    80bb0000 80320200 03001800 64617461 12000000
+    0a0000 140000 1e0000 280000 320000 3c0000
+    """)
+}
+
+test "a name that ends in .wav, in any case, gives a WAV" {
+  write_short_stems("stem voice.stem gain 1")
+  name = each("episode.wav", "EPISODE.WAV", "take.2.Wav", "épisode.wAv", ".wav")
+  expect render_to(name) == Report { sample_rate: 48_000, length: 6, levels: Levels { peak: 60 } }
+  expect Fs.files[name] == voice_wav()
+}
+
+test "any other name gives the raw format" {
+  write_short_stems("stem voice.stem gain 1")
+  name =
+    each("episode.wav.stem", "episode.wave", "episodewav", "wav", "a.wav ", "a.wav/mix", "éwav")
+  Fs.write_file("a.wav/other", "")
+  _ = render_to(name, 34)
+  expect Fs.files[name] == Fs.files["voice.stem"]
+}
+
+test "a WAV has a zero byte after an odd number of bytes of samples" {
+  Fs.write_file("edge.stem", stem_file([-1, max_sample, min_sample], 44_100))
+  Fs.write_file("mix.sheet", "stem edge.stem gain 1")
+  report = render_to("episode.wav", block_size: each(1..=4))
+  expect report == Report { sample_rate: 44_100, length: 3, levels: Levels { peak: 8_388_608 } }
+  expect Fs.files["episode.wav"] == from_hex("""
+    52494646 2e000000 57415645 666d7420 10000000 01000100
+    44ac0000 cc040200 03001800 64617461 09000000
+    ffffff ffff7f 000080 00
+    """)
+}
+
+test "an empty mix is just a WAV's header" {
+  write_short_stems("stem empty.stem gain 1")
+  _ = render_to("episode.wav")
+  expect Fs.files["episode.wav"] == from_hex("""
+    52494646 24000000 57415645 666d7420 10000000 01000100
+    80bb0000 80320200 03001800 64617461 00000000
+    """)
+}
+
+test "a WAV's sizes and report count in the mix's time" {
+  write_short_stems("stem loud.stem gain 2\n  play 0..end at 0:01")
+  report = render_to("episode.wav", block_size: each(997, 65_536))
+  levels = Levels { peak: 8_388_607, clipped: 1, first_clipped: 48_001 }
+  expect report == Report { sample_rate: 48_000, length: 48_002, levels }
+  bytes = Fs.files["episode.wav"]
+  expect bytes.size == 144_050 and bytes.le32(4) == 144_042 and bytes.le32(40) == 144_006
+  expect bytes[44..] == List.filled(144_000, u8(0)) + from_hex("c80000 ffff7f")
+}
+
+test "a stem is read as raw, whatever it's called" {
+  write_short_stems("stem take.wav gain 1")
+  Fs.write_file("take.wav", Fs.files["voice.stem"])
+  _ = render_to("episode.wav")
+  expect Fs.files["episode.wav"] == voice_wav()
+  expect render_to("take.wav") fails Problem.output_is_input("take.wav")
+
+  Fs.write_file("take.wav", voice_wav())
+  Fs.write_file("episode.wav", "old")
+  before = copy Fs.files
+  expect render_to("episode.wav") fails Problem(refusal)
+    and "{refusal}" == "can't use take.wav: it doesn't begin with a stem's header"
+
+  expect Fs.files == before
+}
+
+test "the cap counts a WAV's header and its padding" {
+  (lines, needed_bytes) = each(("empty.stem gain 1", 44), ("voice.stem gain 1\nplay 0..3", 54))
+  write_short_stems("stem {lines}")
+  max_bytes = each(needed_bytes - 28, needed_bytes - 1)
+  expect render_to("episode.wav", max_bytes) fails Problem.over_cap(over)
+    and over == OverCap { needed_bytes, max_bytes }
+
+  expect Disk.changes_tried == 0
+  _ = render_to("episode.wav", needed_bytes)
+  expect Fs.files["episode.wav"].size == needed_bytes
+}
+
+test "a mix that's too long for a WAV is refused before anything is written, whatever the cap" {
+  length = each(1_431_655_753, 1_431_655_766, 1 << 32, stem.max_length)
+  write_short_stems("stem sting.stem gain 1\nplay 0..end at {length - 2}")
+  expect render_to("episode.wav", each(0, 1 << 56)) fails Problem(refusal)
+    and "{refusal}" == "the mix has {length} samples, and a WAV holds at most 1431655752"
+
+  expect render_to("out.stem") fails Problem.over_cap(over) and over.needed_bytes == 16 + 3 * length
+  expect Disk.changes_tried == 0
+}
+
+test "the longest WAV is only held back by its cap" {
+  write_short_stems("stem sting.stem gain 1\nplay 0..end at 1431655750")
+  expect render_to("episode.wav") fails Problem.over_cap(over)
+    and over.needed_bytes == 4_294_967_300
+}
+
+test "a rate that's too high for a WAV is refused before anything is written, but not as raw" {
+  sample_rate = each(SampleRate(1_431_655_766), 4_294_967_295)
+  Fs.write_file("fast.stem", stem_file([1], sample_rate))
+  Fs.write_file("mix.sheet", "stem fast.stem gain 1")
+  expect render_to("episode.wav") fails Problem(refusal)
+    and "{refusal}" == "the mix is at {sample_rate} Hz, and a WAV's rate is at most 1431655765 Hz"
+
+  expect Disk.changes_tried == 0
+  _ = render_to("out.stem")
+  expect Fs.files["out.stem"] == Fs.files["fast.stem"]
 }

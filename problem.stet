@@ -1,5 +1,6 @@
 import ./sheet { BadLine }
 import ./stem { Flaw, SampleRate }
+import ./wav
 
 // Why a mix was refused.
 pub type Problem =
@@ -11,13 +12,15 @@ pub type Problem =
   | changed(Text)
   | over_cap(OverCap)
   | output_is_input(Text)
+  | too_long_for_wav(Size)
+  | too_fast_for_wav(SampleRate)
 
 pub data BadStem { name: Text, flaw: Flaw }
 
 // `expected` is the rate of the first stem on the sheet.
 pub data DifferentRate { name: Text, sample_rate: SampleRate, expected: SampleRate }
 
-// Both sizes are of the whole file, with its header.
+// Both sizes are of the whole file, with its header and any padding.
 pub data OverCap { needed_bytes: Size, max_bytes: Size }
 
 Problem is Shown {
@@ -31,6 +34,10 @@ Problem is Shown {
       :changed(name) => "the file {name} changed during the render"
       :over_cap(over) => "the mix needs {over.needed_bytes} bytes, and its cap is {over.max_bytes}"
       :output_is_input(name) => "the output {name} is the mix sheet or one of its stems"
+      :too_long_for_wav(length) =>
+        "the mix has {length} samples, and a WAV holds at most {wav.max_length}"
+      :too_fast_for_wav(sample_rate) =>
+        "the mix is at {sample_rate} Hz, and a WAV's rate is at most {wav.max_sample_rate} Hz"
     }
   }
 }

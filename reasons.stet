@@ -22,6 +22,7 @@ pub spec fn is_in_folder(problem: Problem, folder: Readable, sheet_name: Str) ->
       }
     :not_a_file(name) => (name == sheet_name or is_listed(name)) and is_irregular(folder, name)
     :changed(_) | :over_cap(_) | :output_is_input(_) => false
+    :too_long_for_wav(_) | :too_fast_for_wav(_) => false
   }
 }
 
