@@ -167,8 +167,8 @@ fn has_old_mix() -> Bool { Fs.files.get("out.stem") == copy "old".bytes }
 
 fn has_new_mix() -> Bool { Fs.files.get("out.stem") == episode_mix() }
 
-fn try_render(block_size: BlockSize) -> Bool {
-  _ = render_to("out.stem", block_size: block_size) catch _ { return false }
+fn try_render(block_size: BlockSize, name: Str = "out.stem") -> Bool {
+  _ = render_to(name, block_size: block_size) catch _ { return false }
   true
 }
 
@@ -822,4 +822,54 @@ test "a rate that's too high for a WAV is refused before anything is written, bu
   expect Disk.changes_tried == 0
   _ = render_to("out.stem")
   expect Fs.files["out.stem"] == Fs.files["fast.stem"]
+}
+
+// Reads a WAV as a player does, by walking its chunks and believing the sizes that they give.
+fn play_wav(bytes: [u8]) -> Stem {
+  expect bytes[..4] == "RIFF".bytes and bytes[8..12] == "WAVE".bytes
+  expect Int(bytes.load_le32(4)) == bytes.size - 8
+  var chunks = Map<List<u8>, List<u8>>(), at = 12
+  while at < bytes.size {
+    size = Int(bytes.load_le32(at + 4))
+    chunks[copy bytes[at..at + 4]] = copy bytes[at + 8..at + 8 + size]
+    at += 8 + size + size % 2
+  }
+
+  expect at == bytes.size and chunks.size == 2
+  details = chunks["fmt ".bytes]
+  sample_rate = SampleRate(details.load_le32(4))
+  expect details.le16(0) == 1 and details.le16(2) == 1 and details.le16(14) == 24
+  expect details.le32(8) == 3 * sample_rate and details.le16(12) == 3
+  Stem { sample_rate, samples: stem.decode_samples(chunks["data".bytes]) }
+}
+
+test "a player gets the raw mix's rate and samples from a WAV, and the report is the same" (
+  first: CutSketch,
+  others: List<CutSketch>,
+  rate_choice: u8,
+  size: u8,
+) {
+  sample_rate = [SampleRate(1), 44_100, 48_000, 192_000, 1_431_655_765][rate_choice % 5]
+  write_cuts([first] + others.first_items(2), sample_rate, at => "{at}")
+  expected = render_to("out.stem", block_size: 65_536)
+  expect render_to("out.wav", block_size: Int(size % 20) + 1) == expected
+  expect play_wav(Fs.files["out.wav"]) == Stem.decode(Fs.files["out.stem"])
+}
+
+// The episode has seven samples, so its WAV ends with a zero byte that's written by itself.
+test "whatever fails, a WAV is the old mix or all of the new one" {
+  write_episode()
+  _ = render_to("whole.wav")
+  whole = copy Fs.files["whole.wav"]
+  Fs.write_file("out.wav", "old")
+  is_saved = always(
+    () => Fs.files.get("out.wav") == copy "old".bytes or Fs.files.get("out.wav") == whole,
+    () => {
+      succeeded = simulate(() => sim.with_crashes(() => try_render(3, "out.wav")))
+      Disk.restart(Sim.below(9))
+      succeeded
+    },
+  )
+
+  expect Fs.files.get("out.wav") == whole or not is_saved
 }
