@@ -8,7 +8,7 @@ import ./plain
 import ./problem { Problem }
 import ./reasons
 import ./session { Session }
-import ./stem { Length, has_header, has_samples, is_file_of }
+import ./stem { Length, has_samples }
 import ./track { Levels, Track, max_tracks, sum_at }
 
 pub type BlockSize = Size where it >= 1
@@ -25,14 +25,14 @@ pub fn write_mix(
   write: fn([u8]) fails io.Error,
 ) -> Bounced fails Problem | io.Error {
   require format.can_hold(session.header())
-  claim if succeeds { result.bytes.size == 16 + 3 * session.header().length }
+  claim if succeeds { result.bytes.size == format.size_of(session.header().length) }
   claim if succeeds {
-    has_header(result.bytes, session.header().sample_rate, session.header().length)
+    format.has_header(result.bytes, session.header().sample_rate, session.header().length)
   }
 
   claim every tracks: List<Track> {
     if succeeds and session.holds(folder, tracks) {
-      is_file_of(result.bytes, session.header().sample_rate, plain.mix(tracks).samples)
+      format.is_file_of(result.bytes, session.header().sample_rate, plain.mix(tracks).samples)
         and result.levels == plain.mix(tracks).levels
     }
   }
@@ -47,17 +47,18 @@ pub fn write_mix(
 
   // Even a mix that fails midway has written no more than the whole file.
   claim before write_piece(written, more, _) {
-    written.size + more.size <= 16 + 3 * session.header().length
+    written.size + more.size <= format.size_of(session.header().length)
   }
 
   header = session.header()
   var bytes: ProofOnly<List<u8>> = proof_only([]), levels = Levels {}, start: Length = 0
   spec var samples = List<Sample>()
   write_piece(edit bytes, format.encode_header(header), write)
+  spec header_size = bytes.size
   while start < header.length {
     invariant start <= header.length and levels.clipped <= start and samples.size == start
-    invariant has_header(bytes, header.sample_rate, header.length)
-      and has_samples(bytes[16..], samples)
+    invariant format.has_header(bytes, header.sample_rate, header.length)
+      and has_samples(bytes[header_size..], samples)
 
     // What's been written is what the plain loop has after as many samples.
     invariant every tracks: List<Track> {

@@ -9,7 +9,7 @@ import grants { Readable, Writable }
 import io
 import ./bounce
 import ./fixed
-import ./format { Format }
+import ./format { Format, format_for }
 import ./plain
 import ./problem
 import ./reasons
@@ -58,6 +58,8 @@ pub fn render(
   sheet_name: Str = "mix.sheet",
   block_size: BlockSize = 65_536,
 ) -> Report fails Problem | io.Error uses files {
+  spec due = format_for(output.name)
+
   // Whatever the block size, the file and the report are those of the plain loop's mix, as long as
   // the stems stay as they are. Even if they don't, the file has the size that its header gives.
   claim if succeeds {
@@ -67,11 +69,11 @@ pub fn render(
         and result.sample_rate == opened.header().sample_rate
         and result.length == opened.header().length
         and any bounce.write_mix(_, _, _, _, _) returned written {
-          stem.has_header(written.bytes, result.sample_rate, result.length)
-            and written.bytes.size == 16 + 3 * result.length
+          due.has_header(written.bytes, result.sample_rate, result.length)
+            and written.bytes.size == due.size_of(result.length)
             and every tracks: List<Track> {
               if opened.holds(stems, tracks) {
-                stem.is_file_of(written.bytes, result.sample_rate, plain.mix(tracks).samples)
+                due.is_file_of(written.bytes, result.sample_rate, plain.mix(tracks).samples)
                   and result.levels == plain.mix(tracks).levels
               }
             }
@@ -87,13 +89,17 @@ pub fn render(
   claim before Writable.save_with(folder, name, _) {
     identical(folder, output.folder)
       and name == output.name
-      and any Session.open(_, _) returned opened { fits(opened, output.max_bytes) }
+      and any Session.open(_, _) returned opened { fits(opened, due, output.max_bytes) }
   }
 
   claim if succeeds { Writable.save_with returned _ }
 
-  // A sheet that's refused leaves the old mix as it was.
+  // A sheet that's refused leaves the old mix as it was, and so does a mix that no WAV can hold.
   claim if fails Problem(refusal) and refusal is :bad_sheet(_) | :no_stems {
+    Writable.save_with never called
+  }
+
+  claim if fails Problem(refusal) and refusal is :too_long_for_wav(_) | :too_fast_for_wav(_) {
     Writable.save_with never called
   }
 
@@ -154,15 +160,15 @@ pub fn render(
 
   // These carry what write_mix claims past the save, for the first claim above.
   prove any bounce.write_mix(_, _, _, _, _) returned written {
-    stem.has_header(written.bytes, header.sample_rate, header.length)
-      and written.bytes.size == 16 + 3 * header.length
+    format.has_header(written.bytes, header.sample_rate, header.length)
+      and written.bytes.size == format.size_of(header.length)
       and written.levels == levels
   }
 
   prove every bounce.write_mix(_, _, _, _, _) returned written {
     every tracks: List<Track> {
       if session.holds(stems, tracks) {
-        stem.is_file_of(written.bytes, header.sample_rate, plain.mix(tracks).samples)
+        format.is_file_of(written.bytes, header.sample_rate, plain.mix(tracks).samples)
           and written.levels == plain.mix(tracks).levels
       }
     }
@@ -172,18 +178,21 @@ pub fn render(
 }
 
 // Whether a file that reaches the end of any play is within the cap. A whole stem is one play.
-spec fn fits(opened: Session, max_bytes: Int) -> Bool {
-  16 <= max_bytes and every source in opened.sources {
-    every play in source.playlist.plays { 16 + 3 * (play.start + play.to - play.from) <= max_bytes }
+spec fn fits(opened: Session, format: Format, max_bytes: Int) -> Bool {
+  format.size_of(0) <= max_bytes and every source in opened.sources {
+    every play in source.playlist.plays {
+      format.size_of(play.start + play.to - play.from) <= max_bytes
+    }
   }
 }
 
 // Whether what a refusal says is so, going by what the folders have answered.
 spec fn is_true(refusal: Problem, stems: Readable, output: Output, sheet_name: Str) -> Bool {
+  format = format_for(output.name)
   match refusal {
     :over_cap(over) => any Session.open(_, _) returned opened {
-      not fits(opened, output.max_bytes)
-        and over.needed_bytes == 16 + 3 * opened.header().length
+      not fits(opened, format, output.max_bytes)
+        and over.needed_bytes == format.size_of(opened.header().length)
         and over.max_bytes == output.max_bytes
     }
     :output_is_input(name) => name == output.name
@@ -195,6 +204,9 @@ spec fn is_true(refusal: Problem, stems: Readable, output: Output, sheet_name: S
             and opened.is_input(existing)
         }
       }
+    :too_long_for_wav(_) | :too_fast_for_wav(_) => any Session.open(_, _) returned opened {
+      format.is_overflow(refusal, opened.header())
+    }
     :changed(_) => any Session.open(_, _) returned opened { opened.is_change(refusal, stems) }
     else => reasons.is_in_folder(refusal, stems, sheet_name)
   }

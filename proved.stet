@@ -4,6 +4,7 @@ import ./fixed { Sample }
 import ./plain
 import ./playlist { Playlist }
 import ./stem { is_file_of }
+import ./wav
 
 // A ramp is at the old level at its start, and stays between that and its target until its end.
 // The target then holds until the next ramp starts.
@@ -24,6 +25,20 @@ pub proof fn ramp_keeps_its_course(envelope: Envelope, index: Size, at: Size) {
 pub proof fn samples_fix_the_file(a: [u8], b: [u8], sample_rate: Int, samples: [Sample]) {
   require is_file_of(a, sample_rate, samples), is_file_of(b, sample_rate, samples)
   claim a == b
+}
+
+pub proof fn samples_fix_the_wav(a: [u8], b: [u8], sample_rate: Int, samples: [Sample]) {
+  require wav.is_file_of(a, sample_rate, samples), wav.is_file_of(b, sample_rate, samples)
+  claim a == b
+}
+
+// A player that believes a WAV's sizes finds the whole file, and in it the raw mix's rate and
+// samples, with no padding among them.
+pub proof fn wav_plays_as_raw(wrapped: [u8], raw: [u8], sample_rate: Int, samples: [Sample]) {
+  require wav.is_file_of(wrapped, sample_rate, samples), is_file_of(raw, sample_rate, samples)
+  claim 8 + little_endian(wrapped[4..8]) == wrapped.size and wrapped.size % 2 == 0
+  claim wrapped[24..28] == raw[4..8]
+  claim wrapped[44..44 + little_endian(wrapped[40..44])] == raw[16..]
 }
 
 // A stem with no plays is heard just as it's stored.

@@ -9,6 +9,7 @@
 //     bytes 36 to 39   "data"
 //     bytes 40 to 43   the number of bytes of samples
 //     the rest         the samples as in the raw format, and a zero if they take an odd number
+import ./fixed { Sample }
 import ./stem { Header, Length, sample_size }
 
 const header_size = 44
@@ -27,12 +28,14 @@ pub fn is_padded(length: Length) -> Bool { sample_size * length % 2 == 1 }
 
 pub fn file_size(length: Length) -> Size {
   require length <= max_length
+  claim result == size_of(length)
 
   header_size + sample_size * length + Int(is_padded(length))
 }
 
 pub fn encode_header(header: Header) -> List<u8> {
   require can_hold(header)
+  claim result.size == 44 and has_header(result, header.sample_rate, header.length)
 
   var bytes = copy "RIFF".bytes
   bytes.put_le32(u32(file_size(header.length) - 8))
@@ -47,4 +50,32 @@ pub fn encode_header(header: Header) -> List<u8> {
   bytes.extend("data")
   bytes.put_le32(u32(sample_size * header.length))
   bytes
+}
+
+// The format, as the claims define it. It shares no constant with the code.
+
+// Whether these are all the bytes of the WAV that has this rate and these samples.
+pub spec fn is_file_of(bytes: [u8], sample_rate: Int, samples: [Sample]) -> Bool {
+  bytes.size == size_of(samples.size)
+    and has_header(bytes, sample_rate, samples.size)
+    and stem.has_samples(bytes[44..44 + 3 * samples.size], samples)
+    and every i in 44 + 3 * samples.size..bytes.size { bytes[i] == 0 }
+}
+
+pub spec fn size_of(length: Int) -> Int { 44 + 3 * length + length % 2 }
+
+pub spec fn has_header(bytes: [u8], sample_rate: Int, length: Int) -> Bool {
+  bytes.size >= 44
+    and bytes[..4] == "RIFF".bytes
+    and little_endian(bytes[4..8]) == size_of(length) - 8
+    and bytes[8..16] == "WAVEfmt ".bytes
+    and little_endian(bytes[16..20]) == 16
+    and little_endian(bytes[20..22]) == 1
+    and little_endian(bytes[22..24]) == 1
+    and little_endian(bytes[24..28]) == sample_rate
+    and little_endian(bytes[28..32]) == 3 * sample_rate
+    and little_endian(bytes[32..34]) == 3
+    and little_endian(bytes[34..36]) == 24
+    and bytes[36..40] == "data".bytes
+    and little_endian(bytes[40..44]) == 3 * length
 }
