@@ -797,6 +797,8 @@ test "the cap counts a WAV's header and its padding" {
 }
 
 test "a mix that's too long for a WAV is refused before anything is written, whatever the cap" {
+  // A damaged name would ask for a raw mix, and this cap would let it take gigabytes.
+  run_as_written()
   length = each(1_431_655_753, 1_431_655_766, 1 << 32, stem.max_length)
   write_short_stems("stem sting.stem gain 1\nplay 0..end at {length - 2}")
   expect render_to("episode.wav", each(0, 1 << 56)) fails Problem(refusal)
