@@ -875,3 +875,32 @@ test "whatever fails, a WAV is the old mix or all of the new one" {
 
   expect Fs.files.get("out.wav") == whole or not is_saved
 }
+
+fn write_voice_and_music(sheet_text: Str) {
+  Fs.write_file("voice.stem", stem_file([10, 20, 30, 40, 50, 60]))
+  Fs.write_file("music.stem", stem_file(List.filled(6, Sample(1000))))
+  Fs.write_file("mix.sheet", sheet_text)
+  Fs.write_file("out.stem", "old")
+}
+
+test "a line with another kind of line break in it is refused, and the old mix is kept" {
+  mark = each("\r", "\u{b}", "\u{c}", "\u{85}", "\u{2028}", "\u{2029}")
+  (text, line) = each(
+    ("stem voice.stem gain 1\n# duck{mark}ramp 0..0 to 0\n", 2),
+    ("stem voice.stem gain 1\n# music{mark}stem music.stem gain 1\n  ramp 0..0 to 0\n", 2),
+    ("stem voice.stem gain 1{mark}stem music.stem gain 1{mark}", 1),
+  )
+
+  write_voice_and_music(text)
+  message = "the line has a line break in it that isn't LF or CR LF"
+  expect render_to("out.stem") fails Problem(refusal)
+    and "{refusal}" == "line {line} of the mix sheet: {message}"
+
+  expect has_old_mix() and Disk.changes_tried == 0
+}
+
+test "a CR or a form feed at either end of a line is only white space" {
+  write_voice_and_music("\u{c}stem voice.stem gain 1\r\n# music\r\r\nstem music.stem gain 1\r")
+  _ = render_to("out.stem")
+  expect Fs.files.get("out.stem") == stem_file([1010, 1020, 1030, 1040, 1050, 1060])
+}
