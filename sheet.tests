@@ -236,3 +236,37 @@ test "whichever lines are commented out, a ramp goes to its own stem or is refus
     expect parse(lines.join("\n")) == kept
   }
 }
+
+// What an editor may show as the end of a line.
+table LineBreak       | mark: Str {
+  lf                  | "\n"
+  cr_lf               | "\r\n"
+  cr                  | "\r"
+  vertical_tab        | "\u{b}"
+  form_feed           | "\u{c}"
+  next_line           | "\u{85}"
+  line_separator      | "\u{2028}"
+  paragraph_separator | "\u{2029}"
+}
+
+// The entries are what the sheet says to someone who sees each of its breaks as a new line.
+test "however its lines end, a sheet is read as an editor shows it, or is refused" (
+  sketches: List<Sketch>,
+  ending: LineBreak,
+  note_ending: LineBreak,
+) {
+  entries = entries_of(sketches.first_items(3))
+  lines = lines_of(entries)
+  for noted in 0..lines.size {
+    for note in ["#", "# a note", "  ## très fort "] {
+      above = lines[..noted].map(line => "{line}{ending.mark}").join("")
+      text = "{above}{note}{note_ending.mark}{lines[noted..].join(ending.mark)}"
+      found = parse(text) catch _ {
+        expect ending is not :lf | :cr_lf or note_ending is not :lf | :cr_lf
+        continue
+      }
+
+      expect found == entries
+    }
+  }
+}
