@@ -2,6 +2,7 @@
 
 ## Open questions
 - What should happen to a mix that a WAV can't describe? Its sizes and its bytes per second have four bytes each, so it holds at most 1,431,655,752 samples (8 hours 17 minutes at 48 kHz), at up to 1,431,655,765 Hz. The ticket doesn't say. For now such a mix is refused under a `.wav` name, since a player would get the wrong samples or rate from it (rule 15). It can still be saved raw.
+- Is a vertical tab at the end of a line "ASCII white space"? For now it isn't, as it has never parted a line's words or been trimmed from a line. So a line that begins or ends with one is refused for its line break, even if it's a comment.
 
 ## Rules that must always hold
 1. The block size never changes the mix. It's the one that I'd get a sample at a time, on any machine, even where a ramp crosses a block boundary.
@@ -20,6 +21,7 @@
 14. Memory doesn't grow with the length of a stem or a gap.
 15. A player gets from my WAV the same rate and samples that the raw mix has, and the report is the raw mix's.
 16. Only a name that ends in `.wav`, in capitals or small letters, gives a WAV. Under any other name the mix is raw, and none of a WAV's limits applies.
+17. No line break lets a comment hide the line after it.
 
 ## Other rules
 - The stems are summed exactly and rounded once, with a half going up. There's no dither. Only that sum can clip, so loud stems that cancel out don't.

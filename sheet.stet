@@ -42,6 +42,7 @@ pub type Mistake =
   | empty_play
   | overlapping_play
   | play_past_end(stem_length: Size)
+  | odd_line_break
 
 Mistake is Shown {
   fn text(self) -> LogLine {
@@ -60,6 +61,7 @@ Mistake is Shown {
       :empty_play => "the play has to end after it starts"
       :overlapping_play => "the play starts before the one above it has ended"
       :play_past_end(length) => "the play goes past the end of its stem, which has {length} samples"
+      :odd_line_break => "the line has a line break in it that isn't LF or CR LF"
     }
   }
 }
@@ -83,6 +85,17 @@ pub fn parse(text: Str) -> List<Entry> fails BadLine {
 
   claim if fails BadLine(bad) and bad.mistake is :play_under_commented_stem {
     is_stray(lines_in(text), bad.line - 1, "play")
+  }
+
+  // No line with an odd break in it is accepted or refused for something else, and no other line is
+  // refused for one.
+  claim if succeeds {
+    every line in lines_in(text) { not has_odd_break(line.trim()) }
+  }
+
+  claim if fails BadLine(bad) {
+    lines_in(text).get(bad.line - 1) is some(line)
+      and (bad.mistake is :odd_line_break) == has_odd_break(line.trim())
   }
 
   var entries = List<Entry>(), is_under_commented_stem = false
@@ -134,6 +147,7 @@ fn add_line(edit entries: List<Entry>, edit is_under_commented_stem: Bool, numbe
     fails Mistake {
   claim if has_no_repeats(old entries) { has_no_repeats(entries) }
 
+  if has_odd_break(line) { fail :odd_line_break }
   if is_commented_stem(line) { is_under_commented_stem = true }
   if line.is_empty() or line.starts_with("#") { return }
   match line.words().list() {
@@ -179,6 +193,11 @@ fn add_play(edit entries: List<Entry>, is_under_commented_stem: Bool, play: Play
   if is_under_commented_stem { fail :play_under_commented_stem }
   edit entry = entries.last() else fail :play_without_stem
   entry.plays.push(play)
+}
+
+// An editor may show any of these as the end of a line, so a comment could hide what follows one.
+fn has_odd_break(line: Str) -> Bool {
+  line.chars.any(c => c is '\r' | '\u{b}' | '\u{c}' | '\u{85}' | '\u{2028}' | '\u{2029}')
 }
 
 // This is looser than a stem's line, since whoever comments one out may add a note to its end.

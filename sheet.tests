@@ -249,6 +249,33 @@ table LineBreak       | mark: Str {
   paragraph_separator | "\u{2029}"
 }
 
+test "an odd line break takes the place of any other mistake in its line, but not an earlier one's" {
+  line = each("#\rx", "fade\r1", "stem a\rgain 1", "ramp 2..1\u{c}to 0", "\u{85}", "# x\u{b}")
+  expect parse("stem a gain 1\n# stem b gain 1\n{line}\nfade") fails BadLine {
+    line: 3,
+    mistake: :odd_line_break,
+  }
+
+  expect parse("fade\n{line}") fails BadLine { line: 1, mistake: :unknown_line }
+}
+
+// Some of these have the same last byte as a line break.
+test "no other character is a line break" {
+  mark = each(
+    "\t",
+    "\u{e}",
+    "\u{1c}",
+    "Å",
+    "…",
+    "\u{a0}",
+    "\u{200b}",
+    "\u{2027}",
+    "\u{202a}",
+    "\u{3028}",
+  )
+  expect parse("# a{mark}note\nstem a{mark}b gain 1").map(entry => entry.name) == ["a{mark}b"]
+}
+
 // The entries are what the sheet says to someone who sees each of its breaks as a new line.
 test "however its lines end, a sheet is read as an editor shows it, or is refused" (
   sketches: List<Sketch>,
