@@ -904,3 +904,33 @@ test "a CR or a form feed at either end of a line is only white space" {
   _ = render_to("out.stem")
   expect Fs.files.get("out.stem") == stem_file([1010, 1020, 1030, 1040, 1050, 1060])
 }
+
+fn bytes_written() -> Int { Disk.write_at.calls.sum(call => call.args.data.size) }
+
+// Each mix has over 2 MB still to write when it's canceled, and may write half of that. A file
+// that's away, as in the middle of a move, mustn't hide the cancel.
+test "a canceled render soon stops and keeps the old mix, whatever it's in the middle of" {
+  run_as_written()
+  write_voice_and_music(
+    each(
+      "stem voice.stem gain 1\nplay 0..end at 1000000",
+      "stem voice.stem gain 1\nplay 0..3\nramp 0..900000 to 0\nplay 3..end at 1000000",
+      "stem voice.stem gain 1\nstem music.stem gain 1\nplay 0..end at 1000000",
+      "stem voice.stem gain 1\n" + List.filled_by(99, i => "play 0..1 at {i * 10_101}\n").join(""),
+    )
+  )
+
+  block_size = each(1000, 65_536, 100_000)
+  canceled_at = each(1, 500_000)
+  is_sheet_away = each(false, true)
+  expect tasks.cancel_when(
+    () => render_to("out.stem", 4_000_000, block_size),
+    () => {
+      while bytes_written() < canceled_at and tasks.yield_now() {}
+      if is_sheet_away { rename_now("mix.sheet", "away") }
+    },
+  ) fails io.Error { reason: :canceled, .. }
+
+  expect bytes_written() < canceled_at + 1_000_000
+  expect has_old_mix() and Fs.files.size == 4
+}
