@@ -15,13 +15,14 @@
 8. Stems at different sample rates are never mixed, and nor is a stem or a sheet that's seen to change during the render.
 9. A mix is refused only for a reason that's true. One that fits its cap is never refused as over it.
 10. Commenting out one stem's line never changes the gain or the plays of another stem. Either the others play as they did, or the sheet is refused.
-11. A sheet that's refused leaves the old mix as it was.
+11. A render that's refused, or canceled midway, leaves the old mix as it was.
 12. Plays give the same bytes and report as if I'd cut and padded each stem by hand, at any block size.
 13. A time gives the same mix as its sample number.
 14. Memory doesn't grow with the length of a stem or a gap.
 15. A player gets from my WAV the same rate and samples that the raw mix has, and the report is the raw mix's.
 16. Only a name that ends in `.wav`, in capitals or small letters, gives a WAV. Under any other name the mix is raw, and none of a WAV's limits applies.
 17. No line break lets a comment hide the line after it.
+18. A canceled render stops promptly, in a gap too, and callers grant nothing but files for that.
 
 ## Other rules
 - The stems are summed exactly and rounded once, with a half going up. There's no dither. Only that sum can clip, so loud stems that cancel out don't.

@@ -13,6 +13,10 @@ import ./track { Levels, Track, max_tracks, sum_at }
 
 pub type BlockSize = Size where it >= 1
 
+// A block in a gap reads nothing, so it wouldn't notice a cancel. The mix checks for one each time
+// that it has got through this many samples, counting every stem's, which keeps small blocks fast.
+const samples_per_check = 65_536
+
 // `bytes` is all that was written, in order. Only proofs have it, so it takes no memory.
 pub type Bounced { pub readonly bytes: ProofOnly<List<u8>>, pub readonly levels: Levels }
 
@@ -51,6 +55,7 @@ pub fn write_mix(
   }
 
   header = session.header()
+  check_interval = samples_per_check / session.sources.size
   var bytes: ProofOnly<List<u8>> = proof_only([]), levels = Levels {}, start: Length = 0
   spec var samples = List<Sample>()
   write_piece(edit bytes, format.encode_header(header), write)
@@ -71,6 +76,7 @@ pub fn write_mix(
     decreases header.length - start
 
     end = min(start + block_size, header.length)
+    if start / check_interval != end / check_interval { session.check_canceled(folder) }
     bus = sum_block(session, folder, start, end)
     block = bus.finish(edit levels)
     prove every tracks: List<Track> {

@@ -907,7 +907,12 @@ test "a CR or a form feed at either end of a line is only white space" {
 
 fn bytes_written() -> Int { Disk.write_at.calls.sum(call => call.args.data.size) }
 
-// Each mix has over 2 MB still to write when it's canceled, and may write half of that. A file
+// Waits until a render that runs beside this task has written this many bytes.
+fn wait_for_bytes(count: Int) {
+  while bytes_written() < count and tasks.yield_now() {}
+}
+
+// Each mix has over 2 MB still to write when it's canceled, and may write up to 1 MB. A file
 // that's away, as in the middle of a move, mustn't hide the cancel.
 test "a canceled render soon stops and keeps the old mix, whatever it's in the middle of" {
   run_as_written()
@@ -921,16 +926,33 @@ test "a canceled render soon stops and keeps the old mix, whatever it's in the m
   )
 
   block_size = each(1000, 65_536, 100_000)
-  canceled_at = each(1, 500_000)
+  canceled_at = each(1, 300_000)
   is_sheet_away = each(false, true)
   expect tasks.cancel_when(
     () => render_to("out.stem", 4_000_000, block_size),
     () => {
-      while bytes_written() < canceled_at and tasks.yield_now() {}
+      wait_for_bytes(canceled_at)
       if is_sheet_away { rename_now("mix.sheet", "away") }
     },
   ) fails io.Error { reason: :canceled, .. }
 
   expect bytes_written() < canceled_at + 1_000_000
   expect has_old_mix() and Fs.files.size == 4
+}
+
+test "a render isn't upset by a file that's away for a while during a gap" {
+  run_as_written()
+  write_voice_and_music("stem voice.stem gain 1\nplay 0..end at 400000")
+  name = each("mix.sheet", "voice.stem")
+  (report, _) = tasks.all(
+    () => render_to("out.stem", 4_000_000, 65_536),
+    () => {
+      wait_for_bytes(1)
+      rename_now(name, "away")
+      wait_for_bytes(500_000)
+      rename_now("away", name)
+    },
+  )
+
+  expect report == Report { sample_rate: 48_000, length: 400_006, levels: Levels { peak: 60 } }
 }

@@ -243,6 +243,15 @@ fn StemFile.read(self, folder: Readable, start: Length, end: Length) -> List<Sam
   stem.decode_samples(bytes)
 }
 
+// Lets other tasks run, and fails if this one has been canceled. That takes a wait, and a read is
+// one that needs no more than the caller has granted. This one asks for no bytes, and any other
+// failure is ignored, since a session may be moved and linked back while nothing is read from it.
+pub fn Session.check_canceled(self, folder: Readable) fails io.Error {
+  _ = folder.read_text(@sheet_name, max_bytes: 0) catch error {
+    if error.reason is :canceled { fail error }
+  }
+}
+
 // A sheet that was still being written would be missing its end, and any input that has been saved
 // again or moved might be under the output's name by now.
 pub fn Session.check_unchanged(self, folder: Readable) fails Problem | io.Error {
