@@ -1,4 +1,5 @@
-// Disturbs long renders on a real disk, where time passes and folders are held open as they move.
+// Cancels long renders, and moves files during them, on a real disk. It takes 1 GB for a moment.
+import file_details
 import grants
 import io
 import tasks
@@ -40,4 +41,59 @@ fn stops_in_gap(folder: Path) {
   check(io.list_names("{folder}/bounces") == ["episode.stem"], "no hidden file is left")
 }
 
-fn main() { io.with_temp_folder(folder => stops_in_gap(folder)) }
+const long_sheet = "stem voice.stem gain 0.5\nstem music.stem gain 1\n  play 0..end at 2:00:00\n"
+
+// Waits until a render that runs beside this task has written 100 MB.
+fn wait_for_mix(folder: Path) {
+  while not io.list("{folder}/bounces").any(entry => entry.stat.size >= 100_000_000) {
+    check(tasks.sleep(1ms) is :woke, "the render gets as far as 100 MB")
+  }
+}
+
+fn move_session(folder: Path) {
+  for name in io.list_names("{folder}/stems") {
+    io.rename("{folder}/stems/{name}", "{folder}/bounces/{name}", durable: false)
+  }
+
+  io.remove("{folder}/stems", durable: false)
+  file_details.make_symlink("bounces", "{folder}/stems")
+}
+
+// Renders while the session is moved into the output's folder, with a link left in its place.
+fn outcome_of_move(folder: Path, name: Str) -> Text {
+  write_session(folder, long_sheet)
+  (outcome, _) = tasks.all(
+    () => outcome_in(folder, name),
+    () => {
+      tasks.limit_waits(5m, () => wait_for_mix(folder))
+      move_session(folder)
+    },
+  )
+
+  outcome
+}
+
+fn keeps_moved_input(folder: Path, name: Str) {
+  outcome = outcome_of_move(folder, name)
+  check(outcome == "the output {name} is the mix sheet or one of its stems", "refused: {outcome}")
+  sizes = io.list("{folder}/bounces").map(entry => "{entry.name} {entry.stat.size}").join(", ")
+  check(
+    sizes == "mix.sheet {long_sheet.size}, music.stem 34, voice.stem 34",
+    "just the inputs are left: {sizes}",
+  )
+}
+
+fn saves_beside_moved_session(folder: Path) {
+  outcome = outcome_of_move(folder, "episode.stem")
+  check(outcome == "345600006 samples, with a peak of 1000", "the render succeeds: {outcome}")
+  start = grants.readable("{folder}/bounces").read_bytes_at("episode.stem", 16, 18)
+  expected = Stem { sample_rate: 48_000, samples: [5, 10, 15, 20, 25, 30] }.encode()
+  check(start == expected[16..], "the mix begins with the voice")
+}
+
+fn main() {
+  io.with_temp_folder(folder => stops_in_gap(folder))
+  io.with_temp_folder(folder => saves_beside_moved_session(folder))
+  io.with_temp_folder(folder => keeps_moved_input(folder, "voice.stem"))
+  io.with_temp_folder(folder => keeps_moved_input(folder, "mix.sheet"))
+}
