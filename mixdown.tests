@@ -1,5 +1,6 @@
+import file_details
 import sim
-import system { Disk, FakeDisk, Fs }
+import system { Disk, FakeDisk, Fs, any_path }
 import tasks
 import unix { FileControl, FileInfo }
 import ./fixed { max_gain, max_sample, min_sample, unity }
@@ -273,7 +274,7 @@ type Change = saved_again | grown | moved_to_output
 
 // A grant's saves and renames wait for the disk, and the render would get ahead of them.
 fn rename_now(from: Str, to: Str) {
-  expect Fs.rename(:path("./{from}"), :path("./{to}")) is :done
+  expect Fs.rename(:path(any_path(from)), :path(any_path(to))) is :done
 }
 
 fn make_change(change: Change, name: Str, output_name: Str) {
@@ -955,4 +956,81 @@ test "a render isn't upset by a file that's away for a while during a gap" {
   )
 
   expect report == Report { sample_rate: 48_000, length: 400_006, levels: Levels { peak: 60 } }
+}
+
+// Where a session is kept: its folder on the disk, and what its names begin with in the grant.
+table Layout | folder: Str   | prefix: Str {
+  top        | "stems"       | ""
+  subfolder  | "stems/takes" | "takes/"
+  linked     | "stems/real"  | "takes/"
+}
+
+const input_names: List<Text> = ["mix.sheet", "voice.stem", "music.stem"]
+
+// Writes a session and an empty `mix_folder`, and returns a grant of the session's folder.
+fn write_layout(layout: Layout, is_narrowed: Bool, mix_folder: Str) -> Readable {
+  sheet_text = "stem {layout.prefix}voice.stem gain 0.5\nstem {layout.prefix}music.stem gain 1"
+  Fs.write_file("{layout.folder}/mix.sheet", sheet_text)
+  Fs.write_file("{layout.folder}/voice.stem", stem_file([10, 20, 30, 40, 50, 60]))
+  Fs.write_file("{layout.folder}/music.stem", stem_file(List.filled(6, Sample(1000))))
+  if layout is :linked { file_details.make_symlink("real", "stems/takes") }
+  io.make_folders(any_path(mix_folder))
+
+  // A grant that's narrowed to names follows no links.
+  if not is_narrowed or layout is :linked { return grants.readable("stems") }
+  grants.readable_files("stems", input_names.map(name => "{layout.prefix}{name}"), 1000)
+}
+
+// Renders to `name` in bounces, and makes `change` once the render has read its first block.
+fn render_layout(stems: Readable, layout: Layout, name: Str, change: concurrent fn()) -> Report {
+  output = Output.new(grants.writable("bounces"), name, 1000)
+  (report, _) = tasks.all(
+    () => render(stems, output, "{layout.prefix}mix.sheet", 1),
+    () => {
+      wait_for_reads(4)
+      if not tasks.is_canceled() { change() }
+    },
+  )
+
+  report
+}
+
+// How a session's old path is made to lead to the output's folder, once its files are in there.
+type WayBack = no_way | link | folder_moved_there | link_to_moved_folder
+
+// What's put at the output folder's old path, if that folder was moved.
+type StandIn = nothing | new_folder | link
+
+fn move_session(from: Str, to: Str, way_back: WayBack, stand_in: StandIn) {
+  for name in input_names { rename_now("{from}/{name}", "{to}/{name}") }
+  rename_now(from, "emptied")
+  place = match way_back {
+    :no_way | :link => to
+    :folder_moved_there => from
+    :link_to_moved_folder => "{from} too"
+  }
+
+  if place != to { rename_now(to, place) }
+  if way_back is :link | :link_to_moved_folder { link_now(from, place) }
+  if place != to and stand_in is :new_folder { Fs.write_file("{to}/note", "") }
+  if place != to and stand_in is :link { link_now(to, place) }
+}
+
+fn link_now(from: Str, to: Str) {
+  expect file_details.make_symlink(any_path("/here/{to}"), any_path(from)) succeeds
+}
+
+test "no input is lost, however the session is moved into the output's folder" {
+  Disk.ignores_case = true
+  layout = each(Layout.all)
+  subfolder = each("", "/mixes")
+  stems = write_layout(layout, each(false, true), "bounces{subfolder}")
+  inputs = Fs.files.values()
+  name = "{subfolder}/{each("voice.stem", "mix.sheet", "MUSIC.stem")}".trim_prefix("/")
+  (way_back, stand_in) = (each(WayBack.all), each(StandIn.all))
+  expect render_layout(stems, layout, name, () => {
+    move_session(layout.folder, "bounces{subfolder}", way_back, stand_in)
+  }) fails
+
+  expect Fs.files.values().filter(bytes => not bytes.is_empty()).sorted() == inputs.sorted()
 }
