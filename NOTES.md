@@ -2,6 +2,8 @@
 
 ## Open questions
 - What should happen to a mix that a WAV can't describe? Its sizes and its bytes per second have four bytes each, so it holds at most 1,431,655,752 samples (8 hours 17 minutes at 48 kHz), at up to 1,431,655,765 Hz. The ticket doesn't say. For now such a mix is refused under a `.wav` name, since a player would get the wrong samples or rate from it (rule 15). It can still be saved raw.
+- May an output be refused just for its name? A grant doesn't show every subfolder, so a render can't always tell whether an input with the output's file name has come to be in the output's folder. For now rule 7 wins, and such a render is refused as `:output_may_be_input`, even if nothing moves. README.md says when.
+- Is one more gap in rule 7 acceptable? A grant doesn't say which folder a save has opened, so the render looks just before. If the output's folder is swapped in the instant between the two, and is moved again later, an input that's in it under the output's name can be replaced.
 - Is a vertical tab at the end of a line "ASCII white space"? For now it isn't, as it has never parted a line's words or been trimmed from a line. So a line that begins or ends with one is refused for its line break, even if it's a comment.
 
 ## Rules that must always hold
@@ -11,7 +13,7 @@
 4. The mix is as long as my longest stem. A stem with plays ends where its last play does.
 5. A mix that's too large for the cap is refused before anything is written, even if it's the plays that make it so, or a WAV's header and padding.
 6. The report gives the mix's real peak, and counts every clipped sample.
-7. A render changes nothing but the output file. It never leaves half a mix, and never replaces my sheet or a stem that's on it, unless I move one to the output's name after the last check, while the mix is being synced.
+7. A render changes nothing but the output file. It never leaves half a mix, and never replaces my sheet or a stem that's on it, however files and folders are moved or linked before the final sync.
 8. Stems at different sample rates are never mixed, and nor is a stem or a sheet that's seen to change during the render.
 9. A mix is refused only for a reason that's true. One that fits its cap is never refused as over it.
 10. Commenting out one stem's line never changes the gain or the plays of another stem. Either the others play as they did, or the sheet is refused.
@@ -41,6 +43,7 @@
 - A sheet is UTF-8, and may have a byte order mark and CR LF line ends. A stem's name may lead into a subfolder, but not out of the folder.
 - Only ASCII white space parts a line's words. But any Unicode space, such as a no-break one, may come between a commented-out stem's `#` and its first word.
 - The sheet, the stems and the output have to be regular files, and not symbolic links or pipes.
+- The output's name is checked again once the mix is written, so a hard link to an input or a symbolic link that's put there meanwhile is refused too. If the output's folder is moved during a render, the mix is saved in the moved folder.
 - Saving the sheet during a render fails that render, since the sheet may have been read half-written.
 - A changed stem or sheet is noticed by its size, its time and its identity, so an edit that keeps all three is missed. A stem is checked before and after each read of its samples, so another file that comes and goes during that one read is missed too.
 - A render that's killed may leave a hidden, unfinished file beside the output. The next render to that name removes it.

@@ -10,6 +10,7 @@ import io
 import ./bounce
 import ./fixed
 import ./format { Format, format_for }
+import ./overwrite { Landing }
 import ./plain
 import ./problem
 import ./reasons
@@ -109,11 +110,7 @@ pub fn render(
   // The output isn't the sheet or one of its stems.
   claim before Writable.save_with(_, _, _) {
     any Session.open(_, _) returned opened {
-      any Readable.stat(folder, name) returned found {
-        identical(folder, output.folder.readable)
-          and name == output.name
-          and not (found is some(existing) and opened.is_input(existing))
-      }
+      overwrite.is_no_input(opened, output.folder.readable, output.name)
     }
   }
 
@@ -121,17 +118,21 @@ pub fn render(
   claim if fails Problem(refusal) { is_true(refusal, stems, output, sheet_name) }
   claim if fails io.Error(error) { reasons.is_read_error(error) or Writable.save_with failed _ }
 
-  // The inputs are checked for changes after the last read, and before the old mix is replaced.
+  // The inputs are checked for changes, and compared with the output again, after the last read and
+  // before the old mix is replaced.
   claim if succeeds {
     any Session.open(_, _) returned opened {
-      any Session.check_unchanged(checked, folder) returned _ {
-        identical(checked, opened) and identical(folder, stems)
+      any check_last(checked, landing, folder, outputs) returned _ {
+        identical(checked, opened)
+          and identical(folder, stems)
+          and identical(outputs, output.folder.readable)
+          and landing.name == output.name
       }
     }
   }
 
-  claim before Readable.read_bytes_at(_, _, _, _) { Session.check_unchanged never called }
-  claim before Session.check_unchanged(_, _) { not Writable.save_with returned _ }
+  claim before Readable.read_bytes_at(_, _, _, _) { check_last never called }
+  claim before check_last(_, _, _, _) { not Writable.save_with returned _ }
 
   session = Session.open(stems, sheet_name)
   header = session.header()
@@ -142,9 +143,8 @@ pub fn render(
     fail Problem.over_cap(OverCap { needed_bytes, max_bytes: output.max_bytes })
   }
 
-  if output.folder.readable.stat(output.name) is some(existing) and session.has_file(existing) {
-    fail Problem.output_is_input(output.name)
-  }
+  landing = Landing.new(session, stems, output.folder.readable, output.name)
+  landing.check(session, stems, output.folder.readable)
 
   var levels = Levels {}
   output.folder.save_with(output.name, write => {
@@ -154,8 +154,15 @@ pub fn render(
       after bounce.write_mix(_, _, _, _, _) returned _ { session.is_unchanged(stems) }
     }
 
+    // Nor does the output's name lead to one of them, as it may once a folder is moved or linked.
+    claim if succeeds {
+      after bounce.write_mix(_, _, _, _, _) returned _ {
+        overwrite.is_no_input(session, output.folder.readable, landing.name)
+      }
+    }
+
     levels = bounce.write_mix(session, stems, format, block_size, write).levels
-    session.check_unchanged(stems)
+    check_last(session, landing, stems, output.folder.readable)
   })
 
   // These carry what write_mix claims past the save, for the first claim above.
@@ -177,6 +184,23 @@ pub fn render(
   Report { sample_rate: header.sample_rate, length: header.length, levels }
 }
 
+// The last look at the files, once the whole mix is written and before it replaces the old one.
+fn check_last(session: Session, landing: Landing, stems: Readable, outputs: Readable)
+    fails Problem | io.Error {
+  claim if succeeds {
+    session.is_unchanged(stems) and overwrite.is_no_input(session, outputs, landing.name)
+  }
+
+  claim if fails Problem(problem) {
+    session.is_change(problem, stems) or landing.is_clash(problem, session, stems, outputs)
+  }
+
+  claim if fails io.Error(error) { reasons.is_read_error(error) }
+
+  session.check_unchanged(stems)
+  landing.check(session, stems, outputs)
+}
+
 // Whether a file that reaches the end of any play is within the cap. A whole stem is one play.
 spec fn fits(opened: Session, format: Format, max_bytes: Int) -> Bool {
   format.size_of(0) <= max_bytes and every source in opened.sources {
@@ -195,15 +219,14 @@ spec fn is_true(refusal: Problem, stems: Readable, output: Output, sheet_name: S
         and over.needed_bytes == format.size_of(opened.header().length)
         and over.max_bytes == output.max_bytes
     }
-    :output_is_input(name) => name == output.name
-      and any Session.open(_, _) returned opened {
-        any Readable.stat(folder, path) returned found {
-          identical(folder, output.folder.readable)
-            and path == name
-            and found is some(existing)
-            and opened.is_input(existing)
-        }
+    :output_is_input(_) | :output_may_be_input(_) => any Session.open(_, _) returned opened {
+      any Landing.new(given, _, outputs, name) returned landing {
+        identical(given, opened)
+          and identical(outputs, output.folder.readable)
+          and name == output.name
+          and landing.is_clash(refusal, opened, stems, outputs)
       }
+    }
     :too_long_for_wav(_) | :too_fast_for_wav(_) => any Session.open(_, _) returned opened {
       format.is_overflow(refusal, opened.header())
     }

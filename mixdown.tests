@@ -1034,3 +1034,75 @@ test "no input is lost, however the session is moved into the output's folder" {
 
   expect Fs.files.values().filter(bytes => not bytes.is_empty()).sorted() == inputs.sorted()
 }
+
+fn short_mix() -> List<u8> { stem_file([1005, 1010, 1015, 1020, 1025, 1030]) }
+
+test "an input that's moved to the output is refused as one, wherever the output's folder has gone" {
+  stems = write_layout(:top, each(false, true), "bounces")
+  name = each("voice.stem", "mix.sheet")
+  way_back = each(WayBack.link, :folder_moved_there, :link_to_moved_folder)
+  stand_in = each(StandIn.all)
+  expect render_layout(
+    stems,
+    :top,
+    name,
+    () => move_session("stems", "bounces", way_back, stand_in),
+  ) fails Problem.output_is_input(refused) and refused == name
+}
+
+test "a session may be moved into the output's folder, if the output has a name of its own" {
+  stems = write_layout(:top, each(false, true), "bounces")
+  way_back = each(WayBack.link, :folder_moved_there, :link_to_moved_folder)
+  stand_in = each(StandIn.all)
+  _ = render_layout(
+    stems,
+    :top,
+    "episode.stem",
+    () => move_session("stems", "bounces", way_back, stand_in),
+  )
+  expect Fs.files.values().has(short_mix())
+}
+
+test "an output may be named like a stem while either folder is moved, if the two stay apart" {
+  stems = write_layout(:top, each(false, true), "bounces")
+  (moves_output, moves_session) = (each(false, true), each(false, true))
+  _ = render_layout(stems, :top, "voice.stem", () => {
+    if moves_output { rename_now("bounces", "old bounces") }
+    if moves_session {
+      Fs.write_file("new stems/note", "")
+      move_session("stems", "new stems", :link, :nothing)
+    }
+  })
+
+  expect Fs.files["{if moves_output { "old " } else { "" }}bounces/voice.stem"] == short_mix()
+}
+
+test "an output that's named like a stem is refused at once if neither's folder can be seen" {
+  (layout, is_narrowed) = (each(Layout.all), each(false, true))
+  stems = write_layout(layout, is_narrowed, "bounces/mixes")
+  name = each("voice.stem", "mixes/voice.stem", "mixes/episode.stem")
+  is_unseen = layout is :linked or (layout is :subfolder and is_narrowed)
+  if is_unseen and name == "mixes/voice.stem" {
+    changes = Disk.changes_tried
+    expect render_layout(stems, layout, name, () => {}) fails Problem.output_may_be_input(refused)
+      and refused == name
+
+    expect Disk.changes_tried == changes
+  } else {
+    _ = render_layout(stems, layout, name, () => {})
+    expect Fs.files["bounces/{name}"] == short_mix()
+  }
+}
+
+test "on a disk that minds case, the output may differ from a stem beside it by case alone" {
+  write_episode()
+  _ = render_to("VOICE.stem")
+  expect Fs.files["VOICE.stem"] == episode_mix()
+}
+
+test "a hard link to an input that's made at the output's name during the render is kept" {
+  stems = write_layout(:top, false, "bounces")
+  expect render_layout(stems, :top, "out.stem", () => {
+    expect file_details.make_hard_link("stems/voice.stem", "bounces/out.stem") succeeds
+  }) fails Problem.output_is_input("out.stem")
+}

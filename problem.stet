@@ -14,6 +14,7 @@ pub type Problem =
   | output_is_input(Text)
   | too_long_for_wav(Size)
   | too_fast_for_wav(SampleRate)
+  | output_may_be_input(Text)
 
 pub data BadStem { name: Text, flaw: Flaw }
 
@@ -38,6 +39,7 @@ Problem is Shown {
         "the mix has {length} samples, and a WAV holds at most {wav.max_length}"
       :too_fast_for_wav(sample_rate) =>
         "the mix is at {sample_rate} Hz, and a WAV's rate is at most {wav.max_sample_rate} Hz"
+      :output_may_be_input(name) => "the output {name} is named like the mix sheet or one of its stems, and can't be seen to be in another folder"
     }
   }
 }

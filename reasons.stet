@@ -21,7 +21,7 @@ pub spec fn is_in_folder(problem: Problem, folder: Readable, sheet_name: Str) ->
         entries.first() is some(first) and has_rate(folder, first.name, odd.expected)
       }
     :not_a_file(name) => (name == sheet_name or is_listed(name)) and is_irregular(folder, name)
-    :changed(_) | :over_cap(_) | :output_is_input(_) => false
+    :changed(_) | :over_cap(_) | :output_is_input(_) | :output_may_be_input(_) => false
     :too_long_for_wav(_) | :too_fast_for_wav(_) => false
   }
 }

@@ -153,6 +153,10 @@ pub fn Session.header(self) -> Header {
   Header { sample_rate: longest.file.header.sample_rate, length: longest.playlist.length() }
 }
 
+pub fn Session.input_names(self) -> List<Text> {
+  [@sheet_name] + @sources.map(source => source.file.name)
+}
+
 // Whether a file is the sheet or one of its stems, under any name.
 pub fn Session.has_file(self, stat: io.Stat) -> Bool {
   claim result == @is_input(stat)

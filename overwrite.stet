@@ -1,0 +1,132 @@
+// Keeps the save from replacing the sheet or a stem, however they're moved or linked meanwhile.
+//
+// It isn't enough to look at what the output's name leads to. A save holds its folder open, and
+// ends there even if that folder has been moved and the name now leads elsewhere. But it can only
+// take an input from its place if the two have the same file name, so those inputs' folders are
+// watched too.
+import grants { Readable }
+import io
+import unicode
+import ./problem { Problem }
+import ./reasons
+import ./session { Session, has_stat }
+
+// Where the save will end. Each `folder` is from before it began, and is none if it can't be seen.
+pub type Landing { pub readonly name: Text, folder: io.Stat?, namesakes: List<Namesake> }
+
+// An input that has the output's file name, or would on a disk that ignores case.
+data Namesake { name: Text, folder: io.Stat? }
+
+// Call this just before the save of the file `name` in `outputs`.
+pub fn Landing.new(session: Session, stems: Readable, outputs: Readable, name: Str) -> Landing
+    fails io.Error {
+  claim if succeeds { result.name == name and result.is_from(session, outputs) }
+  claim if fails error { reasons.is_read_error(error) }
+
+  namesakes = session.input_names()
+    .filter(input => are_namesakes(input, name))
+    .map(input => Namesake { name: input, folder: folder_of(stems, input) })
+  Landing { name, folder: folder_of(outputs, name), namesakes }
+}
+
+// Fails unless the save is seen to be clear of each input that's still under its own name.
+pub fn Landing.check(self, session: Session, stems: Readable, outputs: Readable)
+    fails Problem | io.Error {
+  claim if succeeds { is_no_input(session, outputs, @name) }
+  claim if fails Problem(problem) { @is_clash(problem, session, stems, outputs) }
+  claim if fails io.Error(error) { reasons.is_read_error(error) }
+
+  if outputs.stat(@name) is some(existing) and session.has_file(existing) {
+    fail Problem.output_is_input(@name)
+  }
+
+  // That settles it, as long as the name still leads to the save's folder.
+  if is_same(folder_of(outputs, @name), @folder) { return }
+  for input in @namesakes {
+    folder = folder_of(stems, input.name)
+    is_in_save_folder = is_same(folder, @folder)
+    if is_in_save_folder and file_name(input.name) == file_name(@name) {
+      fail Problem.output_is_input(@name)
+    }
+
+    // The input was clear of the save when that began, and still is if its folder is the same one.
+    is_elsewhere = folder is not none and @folder is not none and not is_in_save_folder
+    if not is_elsewhere and not is_same(folder, input.folder) {
+      fail Problem.output_may_be_input(@name)
+    }
+  }
+}
+
+// The folder that a file is in, or none if it can't be seen. A grant always shows its own folder,
+// but not what a link in it leads to, nor any subfolder once it's narrowed to names.
+fn folder_of(grant: Readable, name: Str) -> io.Stat? fails io.Error {
+  claim if succeeds and result is some(found) { has_stat(grant, folder_name(name), found) }
+  claim if fails error { reasons.is_read_error(error) }
+
+  found = try (grant.stat(folder_name(name)) catch io.Error { reason: :denied, .. } { none })
+  if found.kind is :folder { found } else { none }
+}
+
+fn is_same(a: io.Stat?, b: io.Stat?) -> Bool {
+  (a, b) is (some(first), some(second)) and first.is_same_file(second)
+}
+
+fn folder_name(name: Str) -> Str {
+  if name.cut_last('/') is (above, some(_)) { above } else { "." }
+}
+
+fn file_name(name: Str) -> Str { name.cut_last('/').1 else name }
+
+fn are_namesakes(a: Str, b: Str) -> Bool {
+  unicode.name_key(file_name(a)) == unicode.name_key(file_name(b))
+}
+
+// The claims are written in these terms.
+
+// Whether the output's grant has shown that neither the sheet nor a stem is under its name.
+pub spec fn is_no_input(session: Session, outputs: Readable, name: Str) -> Bool {
+  any Readable.stat(asked, path) returned found {
+    identical(asked, outputs)
+      and path == name
+      and not (found is some(existing) and session.is_input(existing))
+  }
+}
+
+// Whether what a refusal says of the output is so.
+pub spec fn Landing.is_clash(
+  self,
+  problem: Problem,
+  session: Session,
+  stems: Readable,
+  outputs: Readable,
+) -> Bool {
+  match problem {
+    :output_is_input(name) => name == @name and @has_input(session, stems, outputs)
+    :output_may_be_input(name) => name == @name and not @namesakes.is_empty()
+    else => false
+  }
+}
+
+// Whether the grants have shown an input under the output's name, or one with the same file name in
+// the save's folder.
+spec fn Landing.has_input(self, session: Session, stems: Readable, outputs: Readable) -> Bool {
+  (any found: io.Stat { has_stat(outputs, @name, found) and session.is_input(found) })
+    or any input in @namesakes {
+      file_name(input.name) == file_name(@name) and any found: io.Stat {
+        has_stat(stems, folder_name(input.name), found) and is_same(found, @folder)
+      }
+    }
+}
+
+// Whether the output's grant has shown this folder, and these are the session's own namesakes.
+spec fn Landing.is_from(self, session: Session, outputs: Readable) -> Bool {
+  (if @folder is some(found) { has_stat(outputs, folder_name(@name), found) })
+    and every input in @namesakes {
+      session.input_names().has(input.name) and is_named_like(input.name, @name)
+    }
+}
+
+// The prover doesn't know that unicode.name_key always returns.
+spec fn is_named_like(input: Str, name: Str) -> Bool {
+  if are_namesakes(input, name) returns is_alike { is_alike }
+}
