@@ -46,4 +46,4 @@
 - The output's name is checked again once the mix is written, so a hard link to an input or a symbolic link that's put there meanwhile is refused too. If the output's folder is moved during a render, the mix is saved in the moved folder.
 - Saving the sheet during a render fails that render, since the sheet may have been read half-written.
 - A changed stem or sheet is noticed by its size, its time and its identity, so an edit that keeps all three is missed. A stem is checked before and after each read of its samples, so another file that comes and goes during that one read is missed too.
-- A render that's killed may leave a hidden, unfinished file beside the output. The next render to that name removes it.
+- A render that's killed may leave a hidden, unfinished file beside the output. If it ran alone, the next render to that name removes it. If another was running, the file may stay for good, since finding it would take more access than the one output file.

@@ -1106,3 +1106,42 @@ test "a hard link to an input that's made at the output's name during the render
     expect file_details.make_hard_link("stems/voice.stem", "bounces/out.stem") succeeds
   }) fails Problem.output_is_input("out.stem")
 }
+
+// The files that renders have beside their output once they've all begun, as a kill would leave
+// them.
+fn unfinished_files(renders: Size) -> Map<Text, List<u8>> {
+  (found, _) = tasks.all(
+    () => {
+      wait_for_reads(4 * renders)
+      Map.of_pairs(Fs.files.filter_map((name, bytes) => if name.starts_with(".") {
+        (copy name, copy bytes)
+      } else {
+        none
+      }))
+    },
+    () => tasks.each_index(renders, _ => expect try_render(1)),
+  )
+
+  found
+}
+
+test "a killed render's hidden file is removed by the next, but one from beside another may stay" {
+  write_episode()
+  renders = each(1..=3)
+  left = unfinished_files(renders)
+  expect left.size == renders
+  for name, bytes in left {
+    expect name.starts_with(".out.stem.") and name.ends_with(".saving~")
+    Fs.write_file(name, bytes)
+  }
+
+  _ = render_to("out.stem")
+  expect has_new_mix() and Fs.files.size == 4 + renders - 1
+
+  // Removing those would take more than the output's grant.
+  output = Output.new(grants.fake_folder(), "out.stem", 1000)
+  expect output.folder.readable.list_names(".") == ["out.stem"]
+  for name, _ in left {
+    expect output.folder.remove(name) fails io.Error { reason: :denied, .. }
+  }
+}
