@@ -1,7 +1,6 @@
 # Notes
 
 ## Open questions
-- What should happen to a mix that a WAV can't describe? Its sizes and its bytes per second have four bytes each, so it holds at most 1,431,655,752 samples (8 hours 17 minutes at 48 kHz), at up to 1,431,655,765 Hz. The ticket doesn't say. For now such a mix is refused under a `.wav` name, since a player would get the wrong samples or rate from it (rule 15). It can still be saved raw.
 - May an output be refused just for its name? A grant doesn't show every subfolder, so a render can't always tell whether an input with the output's file name has come to be in the output's folder. For now rule 7 wins, and such a render is refused as `:output_may_be_input`, even if nothing moves. README.md says when.
 - Is one more gap in rule 7 acceptable? A grant doesn't say which folder a save has opened, so the render looks just before. If the output's folder is swapped in the instant between the two, and is moved again later, an input that's in it under the output's name can be replaced.
 - Is a vertical tab at the end of a line "ASCII white space"? For now it isn't, as it has never parted a line's words or been trimmed from a line. So a line that begins or ends with one is refused for its line break, even if it's a comment.
@@ -27,6 +26,7 @@
 18. A canceled render stops promptly, in a gap too, and callers grant nothing but files for that.
 
 ## Other rules
+- The owner has accepted these limits, and README.md gives each: a mix that no WAV can describe, a note or an invisible character before a commented-out stem, commenting out a play, a sheet that's cut short, names that count from the top of the stems' folder, an edit that keeps a file's size, time and identity, and the last render winning with the old mix's earlier permissions.
 - The stems are summed exactly and rounded once, with a half going up. There's no dither. Only that sum can clip, so loud stems that cancel out don't.
 - A sample that lands exactly on full scale isn't counted as clipped. The peak is of the saved mix, so it's never above full scale.
 - Partway along a ramp, the gain is rounded toward the level that it left. Of two jumps at the same sample, the later line wins.
@@ -45,5 +45,5 @@
 - The sheet, the stems and the output have to be regular files, and not symbolic links or pipes.
 - The output's name is checked again once the mix is written, so a hard link to an input or a symbolic link that's put there meanwhile is refused too. If the output's folder is moved during a render, the mix is saved in the moved folder.
 - Saving the sheet during a render fails that render, since the sheet may have been read half-written.
-- A changed stem or sheet is noticed by its size, its time and its identity, so an edit that keeps all three is missed. A stem is checked before and after each read of its samples, so another file that comes and goes during that one read is missed too.
+- A stem is checked before and after each read of its samples, so another file that comes and goes during that one read is missed too.
 - A render that's killed may leave a hidden, unfinished file beside the output. If it ran alone, the next render to that name removes it. If another was running, the file may stay for good, since finding it would take more access than the one output file.

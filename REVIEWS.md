@@ -77,3 +77,6 @@ These aren't counted as bugs. They're numbered on from those above.
 8. **Should an invisible character after the `#` hide a commented-out stem?** A zero-width space (U+200B), which pasted text can have, isn't white space. So `stem voice.stem gain 1`, then `#`, U+200B and `stem music.stem gain 1`, then `ramp 0..0 to 0` gives six zeros. It looks just like the sheet that's refused. This is question 1, with a note that can't be seen.
 9. **Should a render keep what's done to its output while it runs?** An old mix that was changed from mode 644 to 600 during a render was 644 again afterward, so others could read it. And of two renders to one name, the one that ends last wins: a long one replaced the mix of a short one that began after it, and both reported success.
 10. **Should a canceled render stop while it's writing a gap?** With `play 0..end at 8:00:00` under `tasks.within(10ms, …)`, it ran for 4.8 seconds, as long as the whole render takes, and then failed and left no file. With an eight-hour stem and no gap, it stopped at once.
+
+## What became of these
+Both bugs and all ten questions are closed. The moved stem is kept, a line with an odd break is refused (4), and a render stops in a gap (10). The hidden file can still stay, as README.md now says. The owner accepted the other eight as limits, which README.md gives.
