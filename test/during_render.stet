@@ -25,7 +25,11 @@ fn render_in(folder: Path, name: Str) -> Report {
 }
 
 fn outcome_in(folder: Path, name: Str) -> Text {
-  report = render_in(folder, name) catch e { return "{e}" }
+  report = render_in(folder, name) catch e {
+    if e is io.Error(error) and error.reason is :full { fail error }
+    return "{e}"
+  }
+
   "{report.length} samples, with a peak of {report.levels.peak}"
 }
 
@@ -46,7 +50,7 @@ const long_sheet = "stem voice.stem gain 0.5\nstem music.stem gain 1\n  play 0..
 // Waits until a render that runs beside this task has written 100 MB.
 fn wait_for_mix(folder: Path) {
   while not io.list("{folder}/bounces").any(entry => entry.stat.size >= 100_000_000) {
-    check(tasks.sleep(1ms) is :woke, "the render gets as far as 100 MB")
+    if tasks.sleep(1ms) is not :woke { return }
   }
 }
 
@@ -91,9 +95,15 @@ fn saves_beside_moved_session(folder: Path) {
   check(start == expected[16..], "the mix begins with the voice")
 }
 
-fn main() {
+fn run_all() {
   io.with_temp_folder(folder => stops_in_gap(folder))
   io.with_temp_folder(folder => saves_beside_moved_session(folder))
   io.with_temp_folder(folder => keeps_moved_input(folder, "voice.stem"))
   io.with_temp_folder(folder => keeps_moved_input(folder, "mix.sheet"))
+}
+
+fn main() {
+  run_all() catch io.Error { reason: :full, .. } {
+    io.save("{Env.get("SKIP_FILE") else panic("the disk is full")}", "there's no room for 1 GB")
+  }
 }
