@@ -14,10 +14,29 @@ fn render_to(name: Str, max_bytes: Size = 1_000_000, block_size: BlockSize = 4) 
   render(folder.readable, Output.new(grants.fake_folder(), name, max_bytes), block_size: block_size)
 }
 
+const voice: List<Sample> = [10, 20, 30, 40, 50, 60]
+const music: List<Sample> = [1000, 1000, 1000, 1000, 1000, 1000]
+
+// Writes a sheet, some short stems for it to choose from, and an old mix.
+fn write_session(sheet_text: Str) {
+  Fs.write_file("voice.stem", stem_file(voice))
+  Fs.write_file("music.stem", stem_file(music))
+  Fs.write_file("sting.stem", stem_file([1000, 2000]))
+  Fs.write_file("loud.stem", stem_file([100, 5_000_000]))
+  Fs.write_file("empty.stem", stem_file([]))
+  Fs.write_file("mix.sheet", sheet_text)
+  write_old_mix()
+}
+
+fn write_old_mix(name: Str = "out.stem") { Fs.write_file(name, "old") }
+
+fn has_old_mix(name: Str = "out.stem") -> Bool { Fs.files.get(name) == copy "old".bytes }
+
+// Writes a sheet and its two stems, and no other file. Their mix ramps and clips.
 fn write_episode() {
-  Fs.write_file("voice.stem", stem_file([100, -100, 5_000_000, -5_000_000]))
-  Fs.write_file("music.stem", stem_file(List.filled(7, Sample(4000))))
-  Fs.write_file("mix.sheet", "stem voice.stem gain 2\nstem music.stem gain 1\nramp 1..5 to 0.5")
+  Fs.write_file("host.stem", stem_file([100, -100, 5_000_000, -5_000_000]))
+  Fs.write_file("theme.stem", stem_file(List.filled(7, Sample(4000))))
+  Fs.write_file("mix.sheet", "stem host.stem gain 2\nstem theme.stem gain 1\nramp 1..5 to 0.5")
 }
 
 fn episode_mix() -> List<u8> {
@@ -79,16 +98,16 @@ test "a mix may fill its cap, and replace an older one that was larger" {
 
 test "a lower limit on the grant itself still holds, and keeps the old mix" {
   write_episode()
-  Fs.write_file("out.stem", "old")
+  write_old_mix()
   output = Output.new(grants.fake_folder().with_max_file_size(36), "out.stem", 1000)
   expect render(grants.fake_folder().readable, output) fails io.Error { reason: :too_large, .. }
-  expect Fs.files.get("out.stem") == copy "old".bytes and Fs.files.size == 4
+  expect has_old_mix() and Fs.files.size == 4
 }
 
 test "an output's grant reaches no other file" {
   write_episode()
   output = Output.new(grants.fake_folder(), "out.stem", 1000)
-  name = each("voice.stem", "new.stem", "takes/out.stem")
+  name = each("host.stem", "new.stem", "takes/out.stem")
   expect output.folder.save(name, "x") fails io.Error { reason: :denied, .. }
   expect output.folder.remove(name) fails io.Error { reason: :denied, .. }
   expect output.folder.readable.read(name) fails io.Error { reason: :denied, .. }
@@ -151,20 +170,18 @@ test "the most tracks at the most gain saturate, and don't wrap" {
 
 test "the stems and the output may be in different folders, under the same name" {
   write_episode()
-  Fs.write_file("bounces/voice.stem", "old")
-  output = Output.new(grants.writable("bounces"), "voice.stem", 37)
+  write_old_mix("bounces/host.stem")
+  output = Output.new(grants.writable("bounces"), "host.stem", 37)
   _ = render(grants.readable("."), output)
-  expect Fs.files.get("bounces/voice.stem") == episode_mix()
+  expect Fs.files.get("bounces/host.stem") == episode_mix()
 }
 
 test "the mix never replaces a stem or the sheet" {
   write_episode()
-  name = each("voice.stem", "music.stem", "mix.sheet")
+  name = each("host.stem", "theme.stem", "mix.sheet")
   expect render_to(name) fails Problem.output_is_input(refused) and refused == name
   expect Disk.changes_tried == 0
 }
-
-fn has_old_mix() -> Bool { Fs.files.get("out.stem") == copy "old".bytes }
 
 fn has_new_mix() -> Bool { Fs.files.get("out.stem") == episode_mix() }
 
@@ -176,7 +193,7 @@ fn try_render(block_size: BlockSize, name: Str = "out.stem") -> Bool {
 test "whatever fails, the output is the old mix or all of the new one" {
   write_episode()
   inputs = copy Fs.files
-  Fs.write_file("out.stem", "old")
+  write_old_mix()
   is_saved = always(
     () => has_old_mix() or has_new_mix(),
     () => {
@@ -209,7 +226,7 @@ fn replace_midway(name: Str) {
 
 test "a stem that's replaced during the render isn't spliced in" {
   write_tracks(List.filled(3, steady(unity, List.filled(400, Sample(1)))))
-  Fs.write_file("out.stem", "old")
+  write_old_mix()
   replaced = "{each(0..3)}.stem"
   expect tasks.all(
     () => render_to("out.stem"),
@@ -259,11 +276,11 @@ test "a sheet that's moved to the output's name isn't replaced" {
 
 test "half of a sheet that's still being written isn't mixed" {
   write_episode()
-  Fs.write_file("mix.sheet", "stem voice.stem gain 2\n")
-  Fs.write_file("out.stem", "old")
+  Fs.write_file("mix.sheet", "stem host.stem gain 2\n")
+  write_old_mix()
   message = refusal_during("out.stem", () => {
     wait_for_reads(1)
-    grants.fake_folder().append("mix.sheet", "stem music.stem gain 1\n")
+    grants.fake_folder().append("mix.sheet", "stem theme.stem gain 1\n")
   })
 
   expect has_old_mix()
@@ -292,8 +309,8 @@ fn make_change(change: Change, name: Str, output_name: Str) {
 // looked at every input.
 test "whichever input changes, and whenever, the render is refused and replaces nothing" {
   write_episode()
-  Fs.write_file("out.stem", "old")
-  name = each("mix.sheet", "voice.stem", "music.stem")
+  write_old_mix()
+  name = each("mix.sheet", "host.stem", "theme.stem")
   change = each(Change.all)
   output_name = if change is :moved_to_output { "out.stem" } else { each("out.stem", name) }
 
@@ -325,7 +342,7 @@ fn swap_for_a_while(name: Str, from_read: Int, to_read: Int) {
 
 test "a take that's swapped in and out again during the render isn't spliced in" {
   write_tracks([steady(unity, List.filled(40, Sample(1)))])
-  Fs.write_file("out.stem", "old")
+  write_old_mix()
   message = refusal_during("out.stem", () => swap_for_a_while("0.stem", 4, 7))
   expect has_old_mix()
   expect message == "the file 0.stem changed during the render"
@@ -334,7 +351,7 @@ test "a take that's swapped in and out again during the render isn't spliced in"
 // The render takes ten reads, and the first two are of the headers.
 test "no swap of either stem gets into the mix, whenever it starts and however short it is" {
   write_tracks(List.filled(2, steady(unity, List.filled(16, Sample(1)))))
-  Fs.write_file("out.stem", "old")
+  write_old_mix()
   index = each(0..2)
   from_read = each(2..10)
   to_read = each(from_read + 1..=10)
@@ -354,14 +371,6 @@ test "a refusal's message gives its details" {
   expect "{Problem.changed("a.stem")}" == "the file a.stem changed during the render"
 }
 
-fn write_three_stems(sheet_text: Str) {
-  Fs.write_file("voice.stem", stem_file([1000, 1000, 1000, 1000]))
-  Fs.write_file("music.stem", stem_file([200, 200, 200, 200]))
-  Fs.write_file("sting.stem", stem_file([40, 40, 40, 40]))
-  Fs.write_file("mix.sheet", sheet_text)
-  Fs.write_file("out.stem", "old")
-}
-
 test "a ramp under a commented-out stem is refused, and the old mix is kept" {
   (text, line) = each(
     ("stem voice.stem gain 1\n# stem music.stem gain 1\n  ramp 0..2 to 0", 3),
@@ -374,7 +383,7 @@ test "a ramp under a commented-out stem is refused, and the old mix is kept" {
     ("# stem music.stem gain 1\n  ramp 0..2 to 0\nstem voice.stem gain 1", 2),
   )
 
-  write_three_stems(text)
+  write_session(text)
   expect render_to("out.stem") fails Problem(refusal)
     and "{refusal}" == "line {line} of the mix sheet: the ramp is under a stem that's commented out"
 
@@ -382,7 +391,7 @@ test "a ramp under a commented-out stem is refused, and the old mix is kept" {
 }
 
 test "a ramp that's wrong in itself is reported as that, even under a commented-out stem" {
-  write_three_stems("stem voice.stem gain 1\n# stem music.stem gain 1\n  ramp 2..0 to 0")
+  write_session("stem voice.stem gain 1\n# stem music.stem gain 1\n  ramp 2..0 to 0")
   expect render_to("out.stem") fails Problem(refusal)
     and "{refusal}" == "line 3 of the mix sheet: the ramp ends before it starts"
 
@@ -390,7 +399,7 @@ test "a ramp that's wrong in itself is reported as that, even under a commented-
 }
 
 test "a stem that's commented out with its ramps is left out" {
-  write_three_stems("""
+  write_session("""
     stem voice.stem gain 1
       ramp 0..4 to 0
     # stem music.stem gain 1
@@ -398,11 +407,11 @@ test "a stem that's commented out with its ramps is left out" {
     """)
 
   _ = render_to("out.stem")
-  expect Fs.files.get("out.stem") == stem_file([1000, 750, 500, 250])
+  expect Fs.files.get("out.stem") == stem_file([10, 15, 15, 10, 0, 0])
 }
 
 test "the stem after a commented-out one has its own ramps" {
-  write_three_stems("""
+  write_session("""
     stem voice.stem gain 1
     # stem sting.stem gain 1
     stem music.stem gain 1
@@ -410,11 +419,11 @@ test "the stem after a commented-out one has its own ramps" {
     """)
 
   _ = render_to("out.stem")
-  expect Fs.files.get("out.stem") == stem_file([1200, 1100, 1000, 1000])
+  expect Fs.files.get("out.stem") == stem_file([1010, 520, 30, 40, 50, 60])
 }
 
 test "a comment that only speaks of a stem doesn't part a ramp from its own" {
-  write_three_stems("""
+  write_session("""
     stem voice.stem gain 1
     # stem levels are by ear
     # the stem needs less gain here
@@ -422,27 +431,18 @@ test "a comment that only speaks of a stem doesn't part a ramp from its own" {
     """)
 
   _ = render_to("out.stem")
-  expect Fs.files.get("out.stem") == stem_file([1000, 500, 0, 0])
-}
-
-fn write_short_stems(sheet_text: Str) {
-  Fs.write_file("voice.stem", stem_file([10, 20, 30, 40, 50, 60]))
-  Fs.write_file("sting.stem", stem_file([1000, 2000]))
-  Fs.write_file("loud.stem", stem_file([100, 5_000_000]))
-  Fs.write_file("empty.stem", stem_file([]))
-  Fs.write_file("mix.sheet", sheet_text)
-  Fs.write_file("out.stem", "old")
+  expect Fs.files.get("out.stem") == stem_file([10, 10, 0, 0, 0, 0])
 }
 
 test "a play follows on from the last, and the cap goes by the mix and not the stem" {
-  write_short_stems("stem voice.stem gain 1\n  play 1..3\n  play 4..end")
+  write_session("stem voice.stem gain 1\n  play 1..3\n  play 4..end")
   expect render_to("out.stem", 27) fails Problem.over_cap(OverCap { needed_bytes: 28, .. })
   expect render_to("out.stem", 28, block_size: each(1..=5)).length == 4
   expect Fs.files.get("out.stem") == stem_file([20, 30, 50, 60])
 }
 
 test "a stem may be played again, and is silent between its plays" {
-  write_short_stems("""
+  write_session("""
     stem voice.stem gain 1
     stem sting.stem gain 0.5
       play 0..end at 1
@@ -455,7 +455,7 @@ test "a stem may be played again, and is silent between its plays" {
 }
 
 test "a ramp counts in the mix's time, and runs on through a gap" {
-  write_short_stems("""
+  write_session("""
     stem voice.stem gain 1
       play 4..6 at 1
       ramp 0..8 to 0
@@ -485,7 +485,7 @@ test "a play's mistake is reported with its line, and the old mix is kept" {
     ),
   )
 
-  write_short_stems("stem voice.stem gain 1\n{lines}")
+  write_session("stem voice.stem gain 1\n{lines}")
   expect render_to("out.stem") fails Problem(refusal)
     and "{refusal}" == "line {line} of the mix sheet: {message}"
 
@@ -493,7 +493,7 @@ test "a play's mistake is reported with its line, and the old mix is kept" {
 }
 
 test "a play needs a stem" {
-  write_short_stems("play 0..2\nstem voice.stem gain 1")
+  write_session("play 0..2\nstem voice.stem gain 1")
   expect render_to("out.stem") fails Problem(refusal)
     and "{refusal}" == "line 1 of the mix sheet: the play has no stem above it"
 
@@ -507,7 +507,7 @@ test "a play that ends beyond what any file can hold is refused at once, whateve
     ("play 0..end at {stem.max_length - 2}\nplay 0..1", 3),
   )
 
-  write_short_stems("stem sting.stem gain 1\n{lines}")
+  write_session("stem sting.stem gain 1\n{lines}")
   expect render_to("out.stem", each(0, 1 << 56)) fails Problem.bad_sheet(bad)
     and bad == BadLine { line, mistake: :bad_position }
 
@@ -530,7 +530,7 @@ test "a time that's halfway between two samples is the later one" {
 }
 
 test "the report counts in the mix's time" {
-  write_short_stems("stem loud.stem gain 2\n  play 0..end at 0:01")
+  write_session("stem loud.stem gain 2\n  play 0..end at 0:01")
   report = render_to("out.stem", block_size: each(997, 48_000, 48_001, 65_536))
   expect Fs.files.get("out.stem") == stem_file(List.filled(48_000, Sample(0)) + [200, max_sample])
   levels = Levels { peak: 8_388_607, clipped: 1, first_clipped: 48_001 }
@@ -538,7 +538,7 @@ test "the report counts in the mix's time" {
 }
 
 test "a mix that a play makes too long for the cap is refused before anything is written" {
-  write_short_stems("stem sting.stem gain 1\n  play 0..end at {each("1:00:00", "60:00")}")
+  write_session("stem sting.stem gain 1\n  play 0..end at {each("1:00:00", "60:00")}")
   expect render_to("out.stem", 518_400_021) fails Problem.over_cap(over)
     and over == OverCap { needed_bytes: 518_400_022, max_bytes: 518_400_021 }
 
@@ -555,7 +555,7 @@ test "a position that's no sample or time is refused" {
     "play 0..416999966:00:00",
   )
 
-  write_short_stems("stem voice.stem gain 1\n{written}")
+  write_session("stem voice.stem gain 1\n{written}")
   expect render_to("out.stem") fails Problem.bad_sheet(BadLine { line: 2, mistake: :bad_position })
   expect has_old_mix() and Disk.changes_tried == 0
 }
@@ -571,14 +571,14 @@ test "each rule refuses a time as it would its sample" {
     ("# stem sting.stem gain 1\nramp 0..0:01 to 0", 3, Mistake.ramp_under_commented_stem),
   )
 
-  write_short_stems("stem voice.stem gain 1\n{lines}")
+  write_session("stem voice.stem gain 1\n{lines}")
   expect render_to("out.stem") fails Problem.bad_sheet(bad) and bad == BadLine { line, mistake }
   expect has_old_mix() and Disk.changes_tried == 0
 }
 
 // As exact times, these plays would go past the end and overlap, and the ramp would be backward.
 test "times that round to the same sample are the same" {
-  write_short_stems("""
+  write_session("""
     stem voice.stem gain 1
       play 0..0:00.00013
       play 0..1 at 0:00.00012
@@ -694,11 +694,11 @@ test "a time gives the same mix as its sample number" (
 test "commenting out a stem's line gives no other stem its plays" {
   lines = ["stem voice.stem gain 1", "play 0..1", "# stem sting.stem gain 1"]
   between = each("", "# a note", "#   play 0..1", "#   ramp 0..1 to 0")
-  write_short_stems("{lines.join("\n")}\n{between}\nplay 1..2")
+  write_session("{lines.join("\n")}\n{between}\nplay 1..2")
   expect render_to("out.stem") fails Problem.bad_sheet(bad)
     and bad == BadLine { line: 5, mistake: :play_under_commented_stem }
 
-  write_short_stems("{lines.join("\n")}\n{between}\nstem loud.stem gain 1\nplay 0..1 at 1")
+  write_session("{lines.join("\n")}\n{between}\nstem loud.stem gain 1\nplay 0..1 at 1")
   _ = render_to("out.stem")
   expect Fs.files.get("out.stem") == stem_file([10, 100])
 }
@@ -707,7 +707,7 @@ test "commenting out a stem's line gives no other stem its plays" {
 test "a take that's swapped in between two plays of a block isn't spliced in" {
   Fs.write_file("0.stem", stem_file(List.filled(40, Sample(1))))
   Fs.write_file("mix.sheet", "stem 0.stem gain 1\n" + "play 5..6\n".repeat(4))
-  Fs.write_file("out.stem", "old")
+  write_old_mix()
   from_read = each(2..5)
   message = refusal_during("out.stem", () => swap_for_a_while("0.stem", from_read, from_read + 1))
   expect message == "the file 0.stem changed during the render" and has_old_mix()
@@ -723,14 +723,14 @@ fn voice_wav() -> List<u8> {
 }
 
 test "a name that ends in .wav, in any case, gives a WAV" {
-  write_short_stems("stem voice.stem gain 1")
+  write_session("stem voice.stem gain 1")
   name = each("episode.wav", "EPISODE.WAV", "take.2.Wav", "épisode.wAv", ".wav")
   expect render_to(name) == Report { sample_rate: 48_000, length: 6, levels: Levels { peak: 60 } }
   expect Fs.files[name] == voice_wav()
 }
 
 test "any other name gives the raw format" {
-  write_short_stems("stem voice.stem gain 1")
+  write_session("stem voice.stem gain 1")
   name =
     each("episode.wav.stem", "episode.wave", "episodewav", "wav", "a.wav ", "a.wav/mix", "éwav")
   Fs.write_file("a.wav/other", "")
@@ -751,7 +751,7 @@ test "a WAV has a zero byte after an odd number of bytes of samples" {
 }
 
 test "an empty mix is just a WAV's header" {
-  write_short_stems("stem empty.stem gain 1")
+  write_session("stem empty.stem gain 1")
   _ = render_to("episode.wav")
   expect Fs.files["episode.wav"] == from_hex("""
     52494646 24000000 57415645 666d7420 10000000 01000100
@@ -760,7 +760,7 @@ test "an empty mix is just a WAV's header" {
 }
 
 test "a WAV's sizes and report count in the mix's time" {
-  write_short_stems("stem loud.stem gain 2\n  play 0..end at 0:01")
+  write_session("stem loud.stem gain 2\n  play 0..end at 0:01")
   report = render_to("episode.wav", block_size: each(997, 65_536))
   levels = Levels { peak: 8_388_607, clipped: 1, first_clipped: 48_001 }
   expect report == Report { sample_rate: 48_000, length: 48_002, levels }
@@ -770,14 +770,14 @@ test "a WAV's sizes and report count in the mix's time" {
 }
 
 test "a stem is read as raw, whatever it's called" {
-  write_short_stems("stem take.wav gain 1")
+  write_session("stem take.wav gain 1")
   Fs.write_file("take.wav", Fs.files["voice.stem"])
   _ = render_to("episode.wav")
   expect Fs.files["episode.wav"] == voice_wav()
   expect render_to("take.wav") fails Problem.output_is_input("take.wav")
 
   Fs.write_file("take.wav", voice_wav())
-  Fs.write_file("episode.wav", "old")
+  write_old_mix("episode.wav")
   before = copy Fs.files
   expect render_to("episode.wav") fails Problem(refusal)
     and "{refusal}" == "can't use take.wav: it doesn't begin with a stem's header"
@@ -787,7 +787,7 @@ test "a stem is read as raw, whatever it's called" {
 
 test "the cap counts a WAV's header and its padding" {
   (lines, needed_bytes) = each(("empty.stem gain 1", 44), ("voice.stem gain 1\nplay 0..3", 54))
-  write_short_stems("stem {lines}")
+  write_session("stem {lines}")
   max_bytes = each(needed_bytes - 28, needed_bytes - 1)
   expect render_to("episode.wav", max_bytes) fails Problem.over_cap(over)
     and over == OverCap { needed_bytes, max_bytes }
@@ -801,7 +801,7 @@ test "a mix that's too long for a WAV is refused before anything is written, wha
   // A damaged name would ask for a raw mix, and this cap would let it take gigabytes.
   run_as_written()
   length = each(1_431_655_753, 1_431_655_766, 1 << 32, stem.max_length)
-  write_short_stems("stem sting.stem gain 1\nplay 0..end at {length - 2}")
+  write_session("stem sting.stem gain 1\nplay 0..end at {length - 2}")
   expect render_to("episode.wav", each(0, 1 << 56)) fails Problem(refusal)
     and "{refusal}" == "the mix has {length} samples, and a WAV holds at most 1431655752"
 
@@ -810,7 +810,7 @@ test "a mix that's too long for a WAV is refused before anything is written, wha
 }
 
 test "the longest WAV is only held back by its cap" {
-  write_short_stems("stem sting.stem gain 1\nplay 0..end at 1431655750")
+  write_session("stem sting.stem gain 1\nplay 0..end at 1431655750")
   expect render_to("episode.wav") fails Problem.over_cap(over)
     and over.needed_bytes == 4_294_967_300
 }
@@ -864,9 +864,9 @@ test "whatever fails, a WAV is the old mix or all of the new one" {
   write_episode()
   _ = render_to("whole.wav")
   whole = copy Fs.files["whole.wav"]
-  Fs.write_file("out.wav", "old")
+  write_old_mix("out.wav")
   is_saved = always(
-    () => Fs.files.get("out.wav") == copy "old".bytes or Fs.files.get("out.wav") == whole,
+    () => has_old_mix("out.wav") or Fs.files.get("out.wav") == whole,
     () => {
       succeeded = simulate(() => sim.with_crashes(() => try_render(3, "out.wav")))
       Disk.restart(Sim.below(9))
@@ -877,13 +877,6 @@ test "whatever fails, a WAV is the old mix or all of the new one" {
   expect Fs.files.get("out.wav") == whole or not is_saved
 }
 
-fn write_voice_and_music(sheet_text: Str) {
-  Fs.write_file("voice.stem", stem_file([10, 20, 30, 40, 50, 60]))
-  Fs.write_file("music.stem", stem_file(List.filled(6, Sample(1000))))
-  Fs.write_file("mix.sheet", sheet_text)
-  Fs.write_file("out.stem", "old")
-}
-
 test "a line with another kind of line break in it is refused, and the old mix is kept" {
   mark = each("\r", "\u{b}", "\u{c}", "\u{85}", "\u{2028}", "\u{2029}")
   (text, line) = each(
@@ -892,7 +885,7 @@ test "a line with another kind of line break in it is refused, and the old mix i
     ("stem voice.stem gain 1{mark}stem music.stem gain 1{mark}", 1),
   )
 
-  write_voice_and_music(text)
+  write_session(text)
   message = "the line has a line break in it that isn't LF or CR LF"
   expect render_to("out.stem") fails Problem(refusal)
     and "{refusal}" == "line {line} of the mix sheet: {message}"
@@ -901,7 +894,7 @@ test "a line with another kind of line break in it is refused, and the old mix i
 }
 
 test "a CR or a form feed at either end of a line is only white space" {
-  write_voice_and_music("\u{c}stem voice.stem gain 1\r\n# music\r\r\nstem music.stem gain 1\r")
+  write_session("\u{c}stem voice.stem gain 1\r\n# music\r\r\nstem music.stem gain 1\r")
   _ = render_to("out.stem")
   expect Fs.files.get("out.stem") == stem_file([1010, 1020, 1030, 1040, 1050, 1060])
 }
@@ -917,7 +910,7 @@ fn wait_for_bytes(count: Int) {
 // that's away, as in the middle of a move, mustn't hide the cancel.
 test "a canceled render soon stops and keeps the old mix, whatever it's in the middle of" {
   run_as_written()
-  write_voice_and_music(
+  write_session(
     each(
       "stem voice.stem gain 1\nplay 0..end at 1000000",
       "stem voice.stem gain 1\nplay 0..3\nramp 0..900000 to 0\nplay 3..end at 1000000",
@@ -926,6 +919,7 @@ test "a canceled render soon stops and keeps the old mix, whatever it's in the m
     )
   )
 
+  file_count = Fs.files.size
   block_size = each(1000, 65_536, 100_000)
   canceled_at = each(1, 300_000)
   is_sheet_away = each(false, true)
@@ -938,12 +932,12 @@ test "a canceled render soon stops and keeps the old mix, whatever it's in the m
   ) fails io.Error { reason: :canceled, .. }
 
   expect bytes_written() < canceled_at + 1_000_000
-  expect has_old_mix() and Fs.files.size == 4
+  expect has_old_mix() and Fs.files.size == file_count
 }
 
 test "a render isn't upset by a file that's away for a while during a gap" {
   run_as_written()
-  write_voice_and_music("stem voice.stem gain 1\nplay 0..end at 400000")
+  write_session("stem voice.stem gain 1\nplay 0..end at 400000")
   name = each("mix.sheet", "voice.stem")
   (report, _) = tasks.all(
     () => render_to("out.stem", 4_000_000, 65_536),
@@ -971,8 +965,8 @@ const input_names: List<Text> = ["mix.sheet", "voice.stem", "music.stem"]
 fn write_layout(layout: Layout, is_narrowed: Bool, mix_folder: Str) -> Readable {
   sheet_text = "stem {layout.prefix}voice.stem gain 0.5\nstem {layout.prefix}music.stem gain 1"
   Fs.write_file("{layout.folder}/mix.sheet", sheet_text)
-  Fs.write_file("{layout.folder}/voice.stem", stem_file([10, 20, 30, 40, 50, 60]))
-  Fs.write_file("{layout.folder}/music.stem", stem_file(List.filled(6, Sample(1000))))
+  Fs.write_file("{layout.folder}/voice.stem", stem_file(voice))
+  Fs.write_file("{layout.folder}/music.stem", stem_file(music))
   if layout is :linked { file_details.make_symlink("real", "stems/takes") }
   io.make_folders(any_path(mix_folder))
 
@@ -1096,8 +1090,8 @@ test "an output that's named like a stem is refused at once if neither's folder 
 
 test "on a disk that minds case, the output may differ from a stem beside it by case alone" {
   write_episode()
-  _ = render_to("VOICE.stem")
-  expect Fs.files["VOICE.stem"] == episode_mix()
+  _ = render_to("HOST.stem")
+  expect Fs.files["HOST.stem"] == episode_mix()
 }
 
 test "a hard link to an input that's made at the output's name during the render is kept" {
