@@ -14,6 +14,32 @@ fn render_to(name: Str, max_bytes: Size = 1_000_000, block_size: BlockSize = 4) 
   render(folder.readable, Output.new(grants.fake_folder(), name, max_bytes), block_size: block_size)
 }
 
+// Renders, and returns the Problem, or none if there wasn't one. It expects a render that's refused
+// to have tried no change to the disk, and so to have kept any old mix.
+fn refusal(
+  name: Str = "out.stem",
+  max_bytes: Size = 1_000_000,
+  block_size: BlockSize = 4,
+) -> Problem? {
+  (files, changes) = (copy Fs.files, Disk.changes_tried)
+  _ = render_to(name, max_bytes, block_size) catch Problem(found) {
+    expect Fs.files == files and Disk.changes_tried == changes
+    return found
+  }
+
+  none
+}
+
+fn refusal_message(name: Str = "out.stem", max_bytes: Size = 1_000_000) -> Text? {
+  refusal(name, max_bytes).map(found => "{found}")
+}
+
+fn bad_line(line: Int, mistake: Mistake) -> Problem { :bad_sheet(BadLine { line, mistake }) }
+
+fn over_cap(needed_bytes: Size, max_bytes: Size) -> Problem {
+  :over_cap(OverCap { needed_bytes, max_bytes })
+}
+
 const voice: List<Sample> = [10, 20, 30, 40, 50, 60]
 const music: List<Sample> = [1000, 1000, 1000, 1000, 1000, 1000]
 
@@ -64,25 +90,19 @@ test "empty stems make an empty mix, from a sheet of any name" {
 test "a mix that's over the cap is refused before anything is written" {
   write_episode()
   max_bytes = each(0, 16, 36)
-  expect render_to("out.stem", max_bytes) fails Problem.over_cap(over)
-    and over == OverCap { needed_bytes: 37, max_bytes }
-
-  expect Disk.changes_tried == 0 and Fs.files.size == 3
+  expect refusal("out.stem", max_bytes) == over_cap(37, max_bytes)
 }
 
 test "a mix is refused just when it's over its cap" (first: u8, others: List<u8>, size: u8) {
   lengths = ([first] + others.first_items(3)).map(length => Int(length % 40))
   write_tracks(lengths.map(length => steady(unity, List.filled(length, Sample(1)))))
   Fs.write_file("out.stem", List.filled(200, u8(1)))
-  before = copy Fs.files
   needed_bytes = 16 + 3 * (lengths.max() else panic("there's a first stem"))
   block_size = Int(size % 20) + 1
   for max_bytes in [0, needed_bytes - 3, needed_bytes - 1] {
-    expect render_to("out.stem", max_bytes, block_size) fails Problem.over_cap(over)
-      and over == OverCap { needed_bytes, max_bytes }
+    expect refusal("out.stem", max_bytes, block_size) == over_cap(needed_bytes, max_bytes)
   }
 
-  expect Disk.changes_tried == 0 and Fs.files == before
   for max_bytes in [needed_bytes, needed_bytes + 1, 1 << 56] {
     expect 16 + 3 * render_to("out.stem", max_bytes, block_size).length == needed_bytes
     expect Fs.files.get("out.stem")?.size == needed_bytes
@@ -179,8 +199,7 @@ test "the stems and the output may be in different folders, under the same name"
 test "the mix never replaces a stem or the sheet" {
   write_episode()
   name = each("host.stem", "theme.stem", "mix.sheet")
-  expect render_to(name) fails Problem.output_is_input(refused) and refused == name
-  expect Disk.changes_tried == 0
+  expect refusal(name) == Problem.output_is_input(name)
 }
 
 fn has_new_mix() -> Bool { Fs.files.get("out.stem") == episode_mix() }
@@ -366,8 +385,7 @@ test "no swap of either stem gets into the mix, whenever it starts and however s
 }
 
 test "a refusal's message gives its details" {
-  over_cap = Problem.over_cap(OverCap { needed_bytes: 37, max_bytes: 36 })
-  expect "{over_cap}" == "the mix needs 37 bytes, and its cap is 36"
+  expect "{over_cap(37, 36)}" == "the mix needs 37 bytes, and its cap is 36"
   expect "{Problem.changed("a.stem")}" == "the file a.stem changed during the render"
 }
 
@@ -384,18 +402,13 @@ test "a ramp under a commented-out stem is refused, and the old mix is kept" {
   )
 
   write_session(text)
-  expect render_to("out.stem") fails Problem(refusal)
-    and "{refusal}" == "line {line} of the mix sheet: the ramp is under a stem that's commented out"
-
-  expect has_old_mix() and Disk.changes_tried == 0
+  expect refusal_message()
+    == "line {line} of the mix sheet: the ramp is under a stem that's commented out"
 }
 
 test "a ramp that's wrong in itself is reported as that, even under a commented-out stem" {
   write_session("stem voice.stem gain 1\n# stem music.stem gain 1\n  ramp 2..0 to 0")
-  expect render_to("out.stem") fails Problem(refusal)
-    and "{refusal}" == "line 3 of the mix sheet: the ramp ends before it starts"
-
-  expect has_old_mix() and Disk.changes_tried == 0
+  expect refusal_message() == "line 3 of the mix sheet: the ramp ends before it starts"
 }
 
 test "a stem that's commented out with its ramps is left out" {
@@ -436,7 +449,7 @@ test "a comment that only speaks of a stem doesn't part a ramp from its own" {
 
 test "a play follows on from the last, and the cap goes by the mix and not the stem" {
   write_session("stem voice.stem gain 1\n  play 1..3\n  play 4..end")
-  expect render_to("out.stem", 27) fails Problem.over_cap(OverCap { needed_bytes: 28, .. })
+  expect refusal("out.stem", 27) == over_cap(28, 27)
   expect render_to("out.stem", 28, block_size: each(1..=5)).length == 4
   expect Fs.files.get("out.stem") == stem_file([20, 30, 50, 60])
 }
@@ -486,18 +499,12 @@ test "a play's mistake is reported with its line, and the old mix is kept" {
   )
 
   write_session("stem voice.stem gain 1\n{lines}")
-  expect render_to("out.stem") fails Problem(refusal)
-    and "{refusal}" == "line {line} of the mix sheet: {message}"
-
-  expect has_old_mix() and Disk.changes_tried == 0
+  expect refusal_message() == "line {line} of the mix sheet: {message}"
 }
 
 test "a play needs a stem" {
   write_session("play 0..2\nstem voice.stem gain 1")
-  expect render_to("out.stem") fails Problem(refusal)
-    and "{refusal}" == "line 1 of the mix sheet: the play has no stem above it"
-
-  expect has_old_mix() and Disk.changes_tried == 0
+  expect refusal_message() == "line 1 of the mix sheet: the play has no stem above it"
 }
 
 test "a play that ends beyond what any file can hold is refused at once, whatever the cap" {
@@ -508,10 +515,7 @@ test "a play that ends beyond what any file can hold is refused at once, whateve
   )
 
   write_session("stem sting.stem gain 1\n{lines}")
-  expect render_to("out.stem", each(0, 1 << 56)) fails Problem.bad_sheet(bad)
-    and bad == BadLine { line, mistake: :bad_position }
-
-  expect has_old_mix() and Disk.changes_tried == 0
+  expect refusal("out.stem", each(0, 1 << 56)) == bad_line(line, :bad_position)
 }
 
 test "a time that's halfway between two samples is the later one" {
@@ -539,10 +543,7 @@ test "the report counts in the mix's time" {
 
 test "a mix that a play makes too long for the cap is refused before anything is written" {
   write_session("stem sting.stem gain 1\n  play 0..end at {each("1:00:00", "60:00")}")
-  expect render_to("out.stem", 518_400_021) fails Problem.over_cap(over)
-    and over == OverCap { needed_bytes: 518_400_022, max_bytes: 518_400_021 }
-
-  expect has_old_mix() and Disk.changes_tried == 0
+  expect refusal("out.stem", 518_400_021) == over_cap(518_400_022, 518_400_021)
 }
 
 test "a position that's no sample or time is refused" {
@@ -556,8 +557,7 @@ test "a position that's no sample or time is refused" {
   )
 
   write_session("stem voice.stem gain 1\n{written}")
-  expect render_to("out.stem") fails Problem.bad_sheet(BadLine { line: 2, mistake: :bad_position })
-  expect has_old_mix() and Disk.changes_tried == 0
+  expect refusal() == bad_line(2, :bad_position)
 }
 
 test "each rule refuses a time as it would its sample" {
@@ -572,8 +572,7 @@ test "each rule refuses a time as it would its sample" {
   )
 
   write_session("stem voice.stem gain 1\n{lines}")
-  expect render_to("out.stem") fails Problem.bad_sheet(bad) and bad == BadLine { line, mistake }
-  expect has_old_mix() and Disk.changes_tried == 0
+  expect refusal() == bad_line(line, mistake)
 }
 
 // As exact times, these plays would go past the end and overlap, and the ramp would be backward.
@@ -651,11 +650,7 @@ test "plays give the same bytes and report as stems that are cut by hand" (
   needed_bytes = Fs.files["by hand.stem"].size
   write_cuts(sketches, 48_000, at => "{at}")
 
-  changes = Disk.changes_tried
-  expect render_to("out.stem", needed_bytes - 1) fails Problem.over_cap(over)
-    and over.needed_bytes == needed_bytes
-
-  expect Disk.changes_tried == changes
+  expect refusal("out.stem", needed_bytes - 1) == over_cap(needed_bytes, needed_bytes - 1)
   for block_size in [Int(size % 20) + 1, 65_536] {
     expect render_to("out.stem", needed_bytes, block_size) == expected
     expect Fs.files["out.stem"] == Fs.files["by hand.stem"]
@@ -695,8 +690,7 @@ test "commenting out a stem's line gives no other stem its plays" {
   lines = ["stem voice.stem gain 1", "play 0..1", "# stem sting.stem gain 1"]
   between = each("", "# a note", "#   play 0..1", "#   ramp 0..1 to 0")
   write_session("{lines.join("\n")}\n{between}\nplay 1..2")
-  expect render_to("out.stem") fails Problem.bad_sheet(bad)
-    and bad == BadLine { line: 5, mistake: :play_under_commented_stem }
+  expect refusal() == bad_line(5, :play_under_commented_stem)
 
   write_session("{lines.join("\n")}\n{between}\nstem loud.stem gain 1\nplay 0..1 at 1")
   _ = render_to("out.stem")
@@ -774,25 +768,19 @@ test "a stem is read as raw, whatever it's called" {
   Fs.write_file("take.wav", Fs.files["voice.stem"])
   _ = render_to("episode.wav")
   expect Fs.files["episode.wav"] == voice_wav()
-  expect render_to("take.wav") fails Problem.output_is_input("take.wav")
+  expect refusal("take.wav") == Problem.output_is_input("take.wav")
 
   Fs.write_file("take.wav", voice_wav())
   write_old_mix("episode.wav")
-  before = copy Fs.files
-  expect render_to("episode.wav") fails Problem(refusal)
-    and "{refusal}" == "can't use take.wav: it doesn't begin with a stem's header"
-
-  expect Fs.files == before
+  expect refusal_message("episode.wav")
+    == "can't use take.wav: it doesn't begin with a stem's header"
 }
 
 test "the cap counts a WAV's header and its padding" {
   (lines, needed_bytes) = each(("empty.stem gain 1", 44), ("voice.stem gain 1\nplay 0..3", 54))
   write_session("stem {lines}")
   max_bytes = each(needed_bytes - 28, needed_bytes - 1)
-  expect render_to("episode.wav", max_bytes) fails Problem.over_cap(over)
-    and over == OverCap { needed_bytes, max_bytes }
-
-  expect Disk.changes_tried == 0
+  expect refusal("episode.wav", max_bytes) == over_cap(needed_bytes, max_bytes)
   _ = render_to("episode.wav", needed_bytes)
   expect Fs.files["episode.wav"].size == needed_bytes
 }
@@ -802,27 +790,24 @@ test "a mix that's too long for a WAV is refused before anything is written, wha
   run_as_written()
   length = each(1_431_655_753, 1_431_655_766, 1 << 32, stem.max_length)
   write_session("stem sting.stem gain 1\nplay 0..end at {length - 2}")
-  expect render_to("episode.wav", each(0, 1 << 56)) fails Problem(refusal)
-    and "{refusal}" == "the mix has {length} samples, and a WAV holds at most 1431655752"
+  expect refusal_message("episode.wav", each(0, 1 << 56))
+    == "the mix has {length} samples, and a WAV holds at most 1431655752"
 
-  expect render_to("out.stem") fails Problem.over_cap(over) and over.needed_bytes == 16 + 3 * length
-  expect Disk.changes_tried == 0
+  expect refusal() == over_cap(16 + 3 * length, 1_000_000)
 }
 
 test "the longest WAV is only held back by its cap" {
   write_session("stem sting.stem gain 1\nplay 0..end at 1431655750")
-  expect render_to("episode.wav") fails Problem.over_cap(over)
-    and over.needed_bytes == 4_294_967_300
+  expect refusal("episode.wav") == over_cap(4_294_967_300, 1_000_000)
 }
 
 test "a rate that's too high for a WAV is refused before anything is written, but not as raw" {
   sample_rate = each(SampleRate(1_431_655_766), 4_294_967_295)
   Fs.write_file("fast.stem", stem_file([1], sample_rate))
   Fs.write_file("mix.sheet", "stem fast.stem gain 1")
-  expect render_to("episode.wav") fails Problem(refusal)
-    and "{refusal}" == "the mix is at {sample_rate} Hz, and a WAV's rate is at most 1431655765 Hz"
+  expect refusal_message("episode.wav")
+    == "the mix is at {sample_rate} Hz, and a WAV's rate is at most 1431655765 Hz"
 
-  expect Disk.changes_tried == 0
   _ = render_to("out.stem")
   expect Fs.files["out.stem"] == Fs.files["fast.stem"]
 }
@@ -887,10 +872,7 @@ test "a line with another kind of line break in it is refused, and the old mix i
 
   write_session(text)
   message = "the line has a line break in it that isn't LF or CR LF"
-  expect render_to("out.stem") fails Problem(refusal)
-    and "{refusal}" == "line {line} of the mix sheet: {message}"
-
-  expect has_old_mix() and Disk.changes_tried == 0
+  expect refusal_message() == "line {line} of the mix sheet: {message}"
 }
 
 test "a CR or a form feed at either end of a line is only white space" {
