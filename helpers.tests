@@ -52,7 +52,37 @@ pub fn from_hex(text: Str) -> List<u8> {
   codec.from_hex(text.words().list().join("")) else panic("not hex")
 }
 
+// A stem to put on a sheet, with its samples uncut. Its plays are as `playlist_of` takes them.
+pub data Listing { name: Text, whole: Track, plays: List<(Length, Length, Length)> = [] }
+
+// The lines of a sheet, in which each stem's plays and ramps take turns. Some plays leave out what
+// they can, and others spell it out. `spell` writes a position.
+pub fn lines_of(listings: [Listing], spell: fn(Int) -> Text = in_samples) -> List<Text> {
+  var lines = List<Text>()
+  for listing in listings {
+    Track { envelope, samples } = listing.whole
+    lines.push("stem {listing.name} gain {decimal(envelope.initial)}")
+    var end = 0
+    for turn in 0..max(listing.plays.size, envelope.ramps.size) {
+      if listing.plays.get(turn) is some((from, to, start)) {
+        last = if to == samples.size and turn % 3 != 1 { "end" } else { spell(to) }
+        place = if start == end and turn % 3 != 2 { "" } else { " at {spell(start)}" }
+        lines.push("play {spell(from)}..{last}{place}")
+        end = start + (to - from)
+      }
+
+      if envelope.ramps.get(turn) is some(ramp) {
+        lines.push("ramp {spell(ramp.start)}..{spell(ramp.end)} to {decimal(ramp.target)}")
+      }
+    }
+  }
+
+  lines
+}
+
+pub fn in_samples(at: Int) -> Text { "{at}" }
+
 // Nine places are enough to tell each Gain from the next.
-pub fn decimal(gain: Int) -> Text {
+fn decimal(gain: Int) -> Text {
   "{gain / unity}.{(gain % unity * 1_000_000_000 / unity).zero_pad(9)}"
 }

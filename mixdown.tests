@@ -4,7 +4,9 @@ import system { Disk, FakeDisk, Fs, any_path }
 import tasks
 import unix { FileControl, FileInfo }
 import ./fixed { max_gain, max_sample, min_sample, unity }
-import ./helpers { Sketch, decimal, envelope_of, from_hex, playlist_of, steady, stem_file }
+import ./helpers {
+  Listing, Sketch, envelope_of, from_hex, in_samples, lines_of, playlist_of, steady, stem_file,
+}
 import ./stem { Length }
 
 with Fs, Disk, FileInfo, FileControl = FakeDisk.new()
@@ -145,17 +147,19 @@ test "an output's grant takes the cap, and not a byte more" {
   expect Fs.files.get("out.stem") == copy "abcd".bytes
 }
 
-fn write_tracks(tracks: [Track]) {
-  var text = ""
-  for index, each_track in tracks {
-    Fs.write_file("{index}.stem", stem_file(each_track.samples))
-    text.add("stem {index}.stem gain {decimal(each_track.envelope.initial)}\n")
-    for ramp in each_track.envelope.ramps {
-      text.add("ramp {ramp.start}..{ramp.end} to {decimal(ramp.target)}\n")
-    }
+// Writes the stems, and a sheet that lists them.
+fn write_listings(listings: [Listing], sample_rate: SampleRate, spell: fn(Int) -> Text) {
+  for listing in listings {
+    Fs.write_file(listing.name, stem_file(listing.whole.samples, sample_rate))
   }
 
-  Fs.write_file("mix.sheet", text)
+  Fs.write_file("mix.sheet", lines_of(listings, spell).map(line => "{line}\n").join(""))
+}
+
+// The stems are named 0.stem, 1.stem and so on.
+fn write_tracks(tracks: [Track]) {
+  listings = List.filled_by(tracks.size, i => Listing { name: "{i}.stem", whole: tracks[i] })
+  write_listings(listings, 48_000, in_samples)
 }
 
 test "the file holds what the plain loop gives" (first: Sketch, others: List<Sketch>, size: u8) {
@@ -613,30 +617,13 @@ fn CutSketch.by_hand(self) -> Track {
   Track { envelope: whole.envelope, samples: plain.cut(whole.samples, playlist_of(@placed())) }
 }
 
-// Writes the stems uncut, and a sheet whose plays and ramps take turns. `spell` writes a position.
-fn write_cuts(sketches: [CutSketch], sample_rate: SampleRate, spell: fn(Int) -> Text) {
-  var text = ""
-  for index, sketch in sketches {
-    whole = sketch.whole.track()
-    plays = sketch.placed()
-    Fs.write_file("{index}.stem", stem_file(whole.samples, sample_rate))
-    text.add("stem {index}.stem gain {decimal(whole.envelope.initial)}\n")
-    var end = 0
-    for turn in 0..max(plays.size, whole.envelope.ramps.size) {
-      if plays.get(turn) is some((from, to, start)) {
-        last = if to == whole.samples.size and turn % 3 != 1 { "end" } else { spell(to) }
-        place = if start == end and turn % 3 != 2 { "" } else { " at {spell(start)}" }
-        text.add("play {spell(from)}..{last}{place}\n")
-        end = start + (to - from)
-      }
+// Writes the stems uncut, and a sheet that has their plays.
+fn write_cuts(sketches: [CutSketch], sample_rate: SampleRate, spell: fn(Int) -> Text = in_samples) {
+  listings = List.filled_by(sketches.size, i => {
+    Listing { name: "{i}.stem", whole: sketches[i].whole.track(), plays: sketches[i].placed() }
+  })
 
-      if whole.envelope.ramps.get(turn) is some(ramp) {
-        text.add("ramp {spell(ramp.start)}..{spell(ramp.end)} to {decimal(ramp.target)}\n")
-      }
-    }
-  }
-
-  Fs.write_file("mix.sheet", text)
+  write_listings(listings, sample_rate, spell)
 }
 
 test "plays give the same bytes and report as stems that are cut by hand" (
@@ -648,7 +635,7 @@ test "plays give the same bytes and report as stems that are cut by hand" (
   write_tracks(sketches.map(sketch => sketch.by_hand()))
   expected = render_to("by hand.stem", block_size: 65_536)
   needed_bytes = Fs.files["by hand.stem"].size
-  write_cuts(sketches, 48_000, at => "{at}")
+  write_cuts(sketches, 48_000)
 
   expect refusal("out.stem", needed_bytes - 1) == over_cap(needed_bytes, needed_bytes - 1)
   for block_size in [Int(size % 20) + 1, 65_536] {
@@ -672,7 +659,7 @@ test "a time gives the same mix as its sample number" (
 ) {
   sketches = [first] + others.first_items(2)
   sample_rate = [SampleRate(1), 7, 44_100, 48_000, 192_000][rate_choice % 5]
-  write_cuts(sketches, sample_rate, at => "{at}")
+  write_cuts(sketches, sample_rate)
   expected = render_to("in samples.stem", block_size: 16)
 
   // Times come on either side of their samples, and some positions stay as numbers.
@@ -838,7 +825,7 @@ test "a player gets the raw mix's rate and samples from a WAV, and the report is
   size: u8,
 ) {
   sample_rate = [SampleRate(1), 44_100, 48_000, 192_000, 1_431_655_765][rate_choice % 5]
-  write_cuts([first] + others.first_items(2), sample_rate, at => "{at}")
+  write_cuts([first] + others.first_items(2), sample_rate)
   expected = render_to("out.stem", block_size: 65_536)
   expect render_to("out.wav", block_size: Int(size % 20) + 1) == expected
   expect play_wav(Fs.files["out.wav"]) == Stem.decode(Fs.files["out.stem"])

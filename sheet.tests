@@ -1,4 +1,4 @@
-import ./helpers { Sketch, decimal, envelope_of }
+import ./helpers { Listing, Sketch, envelope_of, lines_of }
 
 test "each ramp goes to the stem above it" {
   text = """
@@ -144,36 +144,32 @@ test "a sheet has as many stems as a sum has room for" {
 }
 
 // The names are alike, so that one can be mistaken for another.
-fn entries_of(sketches: [Sketch]) -> List<Entry> {
+fn listings_of(sketches: [Sketch]) -> List<Listing> {
   List.filled_by(sketches.size, i => {
     name = ["take", "Take", "take 1", "takes/take"][i % 4] + "1".repeat(i / 4)
-    Entry { name, envelope: sketches[i].track().envelope }
+    Listing { name, whole: sketches[i].track() }
   })
 }
 
-fn lines_of(entries: [Entry]) -> List<Text> {
-  entries.flat_map(entry => {
-    ramps =
-      entry.envelope.ramps.map(ramp => "ramp {ramp.start}..{ramp.end} to {decimal(ramp.target)}")
-    ["stem {entry.name} gain {decimal(entry.envelope.initial)}"] + ramps
-  })
+fn entries_of(listings: [Listing]) -> List<Entry> {
+  listings.map(listing => Entry { name: listing.name, envelope: listing.whole.envelope })
 }
 
 test "a sheet reads back as it was written, in any layout" (sketches: List<Sketch>) {
-  entries = entries_of(sketches)
+  listings = listings_of(sketches)
   for gap in ["\n", "\r\n", " \n\n\t", "\n  # stem take is too loud\n"] {
-    expect parse(lines_of(entries).join(gap)) == entries
+    expect parse(lines_of(listings).join(gap)) == entries_of(listings)
   }
 
-  blocks = entries.map(entry => lines_of([entry]).join("\n"))
-  expect parse(blocks.join("\n  # stem take gain 1\n")) == entries
+  blocks = listings.map(listing => lines_of([listing]).join("\n"))
+  expect parse(blocks.join("\n  # stem take gain 1\n")) == entries_of(listings)
 }
 
 test "any earlier stem's name is refused a second time" (sketches: List<Sketch>) {
-  entries = entries_of(sketches)
-  lines = lines_of(entries)
-  for entry in entries {
-    expect parse((lines + ["stem {entry.name} gain 1"]).join("\n")) fails found
+  listings = listings_of(sketches)
+  lines = lines_of(listings)
+  for listing in listings {
+    expect parse((lines + ["stem {listing.name} gain 1"]).join("\n")) fails found
       and found == BadLine { line: lines.size + 1, mistake: :repeated_stem }
   }
 }
@@ -182,14 +178,14 @@ test "any earlier stem's name is refused a second time" (sketches: List<Sketch>)
 const comment_marks: List<Text> = ["#", "# ", "  ##", "\t#\t", "# # ", "#\u{a0}"]
 
 test "commenting out a stem's line changes no other stem" (sketches: List<Sketch>) {
-  entries = entries_of(sketches.first_items(5))
-  for muted, entry in entries {
-    above = lines_of(entries[..muted])
+  listings = listings_of(sketches.first_items(5))
+  for muted, listing in listings {
+    above = lines_of(listings[..muted])
     for mark in comment_marks {
-      var lines = lines_of(entries)
+      var lines = lines_of(listings)
       lines[above.size] = "{mark}{lines[above.size]}"
-      if entry.envelope.ramps.is_empty() {
-        expect parse(lines.join("\n")) == entries.filter(other => other != entry)
+      if listing.whole.envelope.ramps.is_empty() {
+        expect parse(lines.join("\n")) == entries_of(listings.filter(other => other != listing))
       } else {
         expect parse(lines.join("\n")) fails found
           and found == BadLine { line: above.size + 2, mistake: :ramp_under_commented_stem }
@@ -215,18 +211,18 @@ test "whichever lines are commented out, a ramp goes to its own stem or is refus
   edits: List<Edit>,
 ) {
   var lines = List<Text>(), kept = List<Entry>(), stray_lines = List<Int>()
-  for entry in entries_of(sketches) {
-    written = lines_of([entry])
+  for listing in listings_of(sketches) {
+    written = lines_of([listing])
     has_stem = write_line(edit lines, written[0], edits)
-    var envelope = Envelope.new(entry.envelope.initial)
-    for index, ramp in entry.envelope.ramps {
+    var envelope = Envelope.new(listing.whole.envelope.initial)
+    for index, ramp in listing.whole.envelope.ramps {
       if write_line(edit lines, written[index + 1], edits) {
         expect envelope.add(ramp)
         if not has_stem { stray_lines.push(lines.size) }
       }
     }
 
-    if has_stem { kept.push(Entry { name: entry.name, envelope }) }
+    if has_stem { kept.push(Entry { name: listing.name, envelope }) }
   }
 
   if stray_lines.first() is some(line) {
@@ -276,14 +272,14 @@ test "no other character is a line break" {
   expect parse("# a{mark}note\nstem a{mark}b gain 1").map(entry => entry.name) == ["a{mark}b"]
 }
 
-// The entries are what the sheet says to someone who sees each of its breaks as a new line.
+// The listings are what the sheet says to someone who sees each of its breaks as a new line.
 test "however its lines end, a sheet is read as an editor shows it, or is refused" (
   sketches: List<Sketch>,
   ending: LineBreak,
   note_ending: LineBreak,
 ) {
-  entries = entries_of(sketches.first_items(3))
-  lines = lines_of(entries)
+  listings = listings_of(sketches.first_items(3))
+  lines = lines_of(listings)
   for noted in 0..lines.size {
     for note in ["#", "# a note", "  ## très fort "] {
       above = lines[..noted].map(line => "{line}{ending.mark}").join("")
@@ -293,7 +289,7 @@ test "however its lines end, a sheet is read as an editor shows it, or is refuse
         continue
       }
 
-      expect found == entries
+      expect found == entries_of(listings)
     }
   }
 }
