@@ -213,21 +213,33 @@ fn try_render(block_size: BlockSize, name: Str = "out.stem") -> Bool {
   true
 }
 
-test "whatever fails, the output is the old mix or all of the new one" {
-  write_episode()
-  inputs = copy Fs.files
-  write_old_mix()
+// Renders the episode over an old mix, through disk faults, crashes and a power cut at the end.
+fn expect_old_mix_or_whole(name: Str, whole: [u8]) {
+  others = copy Fs.files
+  write_old_mix(name)
   is_saved = always(
-    () => has_old_mix() or has_new_mix(),
+    () => has_old_mix(name) or Fs.files.get(name) == whole,
     () => {
-      succeeded = simulate(() => sim.with_crashes(() => try_render(3)))
+      succeeded = simulate(() => sim.with_crashes(() => try_render(3, name)))
       Disk.restart(Sim.below(9))
       succeeded
     },
   )
 
-  expect has_new_mix() or not is_saved
-  expect inputs.all((name, bytes) => Fs.files.get(name) == bytes)
+  expect Fs.files.get(name) == whole or not is_saved
+  expect others.all((other, bytes) => Fs.files.get(other) == bytes)
+}
+
+test "whatever fails, the output is the old mix or all of the new one" {
+  write_episode()
+  expect_old_mix_or_whole("out.stem", episode_mix())
+}
+
+// The episode has seven samples, so its WAV ends with a zero byte that's written by itself.
+test "whatever fails, a WAV is the old mix or all of the new one" {
+  write_episode()
+  _ = render_to("whole.wav")
+  expect_old_mix_or_whole("out.wav", Fs.files["whole.wav"])
 }
 
 test "renders of one file at the same time leave a whole mix" {
@@ -829,24 +841,6 @@ test "a player gets the raw mix's rate and samples from a WAV, and the report is
   expected = render_to("out.stem", block_size: 65_536)
   expect render_to("out.wav", block_size: Int(size % 20) + 1) == expected
   expect play_wav(Fs.files["out.wav"]) == Stem.decode(Fs.files["out.stem"])
-}
-
-// The episode has seven samples, so its WAV ends with a zero byte that's written by itself.
-test "whatever fails, a WAV is the old mix or all of the new one" {
-  write_episode()
-  _ = render_to("whole.wav")
-  whole = copy Fs.files["whole.wav"]
-  write_old_mix("out.wav")
-  is_saved = always(
-    () => has_old_mix("out.wav") or Fs.files.get("out.wav") == whole,
-    () => {
-      succeeded = simulate(() => sim.with_crashes(() => try_render(3, "out.wav")))
-      Disk.restart(Sim.below(9))
-      succeeded
-    },
-  )
-
-  expect Fs.files.get("out.wav") == whole or not is_saved
 }
 
 test "a line with another kind of line break in it is refused, and the old mix is kept" {
