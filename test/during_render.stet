@@ -3,11 +3,8 @@ import file_details
 import grants
 import io
 import tasks
+import ./helpers { check, skip_if_disk_is_full }
 import ../mixdown { Output, Report, Stem }
-
-fn check(is_right: Bool, what: Str) {
-  if not is_right { panic("not so: {what}") }
-}
 
 fn write_session(folder: Path, sheet: Str) {
   io.make_folders("{folder}/stems")
@@ -95,15 +92,11 @@ fn saves_beside_moved_session(folder: Path) {
   check(start == expected[16..], "the mix begins with the voice")
 }
 
-fn run_all() {
-  io.with_temp_folder(folder => stops_in_gap(folder))
-  io.with_temp_folder(folder => saves_beside_moved_session(folder))
-  io.with_temp_folder(folder => keeps_moved_input(folder, "voice.stem"))
-  io.with_temp_folder(folder => keeps_moved_input(folder, "mix.sheet"))
-}
-
 fn main() {
-  run_all() catch io.Error { reason: :full, .. } {
-    io.save("{Env.get("SKIP_FILE") else panic("the disk is full")}", "there's no room for 1 GB")
-  }
+  skip_if_disk_is_full("1 GB", () => {
+    io.with_temp_folder(folder => stops_in_gap(folder))
+    io.with_temp_folder(folder => saves_beside_moved_session(folder))
+    io.with_temp_folder(folder => keeps_moved_input(folder, "voice.stem"))
+    io.with_temp_folder(folder => keeps_moved_input(folder, "mix.sheet"))
+  })
 }

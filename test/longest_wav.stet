@@ -1,6 +1,7 @@
 // Saves the longest mix that a WAV can hold, which takes 4.3 GB of a real disk for a moment.
 import grants
 import io
+import ./helpers { check, skip_if_disk_is_full }
 import ../mixdown { Output, Stem }
 
 const file_size = 4_294_967_300
@@ -12,19 +13,15 @@ fn saves_longest(folder: Path) {
   _ = mixdown.render(files, Output.new(grants.writable(folder), "out.wav", file_size))
 
   start = files.read_bytes_at("out.wav", 0, 50)
-  if start.le32(4) != u32(file_size - 8) or start.le32(40) != u32(file_size - 44) {
-    panic("the header should have the file's sizes")
-  }
+  check(start.le32(4) == u32(file_size - 8), "the header has the size of the rest of the file")
+  check(start.le32(40) == u32(file_size - 44), "the header has the size of the samples")
 
   // A read that asks for a byte too many shows where the file ends.
   sting: List<u8> = [0x01, 0x00, 0x00, 0xfe, 0xff, 0xff]
-  if start[44..] != sting or files.read_bytes_at("out.wav", file_size - 6, 7) != sting {
-    panic("the samples should begin and end with the sting")
-  }
+  check(start[44..] == sting, "the samples begin with the sting")
+  check(files.read_bytes_at("out.wav", file_size - 6, 7) == sting, "the file ends with the sting")
 }
 
 fn main() {
-  io.with_temp_folder(folder => saves_longest(folder)) catch io.Error { reason: :full, .. } {
-    io.save("{Env.get("SKIP_FILE") else panic("the disk is full")}", "there's no room for 4.3 GB")
-  }
+  skip_if_disk_is_full("4.3 GB", () => io.with_temp_folder(folder => saves_longest(folder)))
 }

@@ -2,6 +2,7 @@
 import file_details
 import grants
 import io
+import ./helpers { check }
 import ../envelope { Envelope, Ramp }
 import ../fixed { Gain, Sample, unity }
 import ../mixdown { Output, Problem, Report, Stem }
@@ -10,10 +11,6 @@ import ../playlist { Play, Playlist }
 import ../track { Track, max_tracks }
 
 const sample_rate = 48_000
-
-fn check(is_right: Bool, what: Str) {
-  if not is_right { panic("not so: {what}") }
-}
 
 fn render_in(folder: Path, name: Str, block_size: mixdown.BlockSize = 65_536) -> Report {
   output = Output.new(grants.writable(folder), name, 1 << 30)
