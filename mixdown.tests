@@ -1,14 +1,13 @@
 import file_details
-import sim
 import system { Disk, FakeDisk, Fs, any_path }
 import tasks
 import unix { FileControl, FileInfo }
 import ./fixed { max_gain, max_sample, min_sample, unity }
 import ./helpers { Sketch, envelope_of, from_hex, steady, stem_file }
 import ./tests/fixtures {
-  CutSketch, bad_line, episode_mix, has_new_mix, has_old_mix, music, over_cap, refusal,
-  refusal_message, rename_now, render_to, try_render, voice, wait_for_reads, write_cuts,
-  write_episode, write_old_mix, write_session, write_tracks,
+  CutSketch, bad_line, episode_mix, has_old_mix, music, over_cap, refusal, refusal_message,
+  rename_now, render_to, voice, wait_for_reads, write_cuts, write_episode, write_old_mix,
+  write_session, write_tracks,
 }
 
 with Fs, Disk, FileInfo, FileControl = FakeDisk.new()
@@ -31,42 +30,8 @@ test "empty stems make an empty mix, from a sheet of any name" {
   expect Fs.files.get("out.stem") == stem_file([], 8000)
 }
 
-test "a mix that's over the cap is refused before anything is written" {
-  write_episode()
-  max_bytes = each(0, 16, 36)
-  expect refusal("out.stem", max_bytes) == over_cap(37, max_bytes)
-}
-
-test "a mix is refused just when it's over its cap" (first: u8, others: List<u8>, size: u8) {
-  lengths = ([first] + others.first_items(3)).map(length => Int(length % 40))
-  write_tracks(lengths.map(length => steady(unity, List.filled(length, Sample(1)))))
-  Fs.write_file("out.stem", List.filled(200, u8(1)))
-  needed_bytes = 16 + 3 * (lengths.max() else panic("there's a first stem"))
-  block_size = Int(size % 20) + 1
-  for max_bytes in [0, needed_bytes - 3, needed_bytes - 1] {
-    expect refusal("out.stem", max_bytes, block_size) == over_cap(needed_bytes, max_bytes)
-  }
-
-  for max_bytes in [needed_bytes, needed_bytes + 1, 1 << 56] {
-    expect 16 + 3 * render_to("out.stem", max_bytes, block_size).length == needed_bytes
-    expect Fs.files.get("out.stem")?.size == needed_bytes
-  }
-}
-
-test "a mix may fill its cap, and replace an older one that was larger" {
-  write_episode()
-  Fs.write_file("out.stem", List.filled(500, u8(1)))
-  _ = render_to("out.stem", 37)
-  expect Fs.files.get("out.stem") == episode_mix()
-}
-
-test "a lower limit on the grant itself still holds, and keeps the old mix" {
-  write_episode()
-  write_old_mix()
-  output = Output.new(grants.fake_folder().with_max_file_size(36), "out.stem", 1000)
-  expect render(grants.fake_folder().readable, output) fails io.Error { reason: :too_large, .. }
-  expect has_old_mix() and Fs.files.size == 4
-}
+// Lets the tests in tests/ try the grant that Output.new has narrowed.
+pub fn grant_of(take output: Output) -> Writable { output.folder }
 
 test "an output's grant reaches no other file" {
   write_episode()
@@ -76,17 +41,6 @@ test "an output's grant reaches no other file" {
   expect output.folder.remove(name) fails io.Error { reason: :denied, .. }
   expect output.folder.readable.read(name) fails io.Error { reason: :denied, .. }
   expect Disk.changes_tried == 0
-}
-
-test "an output's grant takes the cap, and not a byte more" {
-  output = Output.new(grants.fake_folder(), "out.stem", 4)
-  output.folder.save_with("out.stem", write => for piece in ["ab", "cd"] { write(piece) })
-  expect output.folder.save_with(
-    "out.stem",
-    write => for piece in ["vw", "xyz"] { write(piece) },
-  ) fails io.Error { reason: :too_large, .. }
-
-  expect Fs.files.get("out.stem") == copy "abcd".bytes
 }
 
 test "the file holds what the plain loop gives" (first: Sketch, others: List<Sketch>, size: u8) {
@@ -131,41 +85,6 @@ test "the mix never replaces a stem or the sheet" {
   write_episode()
   name = each("host.stem", "theme.stem", "mix.sheet")
   expect refusal(name) == Problem.output_is_input(name)
-}
-
-// Renders the episode over an old mix, through disk faults, crashes and a power cut at the end.
-fn expect_old_mix_or_whole(name: Str, whole: [u8]) {
-  others = copy Fs.files
-  write_old_mix(name)
-  is_saved = always(
-    () => has_old_mix(name) or Fs.files.get(name) == whole,
-    () => {
-      succeeded = simulate(() => sim.with_crashes(() => try_render(3, name)))
-      Disk.restart(Sim.below(9))
-      succeeded
-    },
-  )
-
-  expect Fs.files.get(name) == whole or not is_saved
-  expect others.all((other, bytes) => Fs.files.get(other) == bytes)
-}
-
-test "whatever fails, the output is the old mix or all of the new one" {
-  write_episode()
-  expect_old_mix_or_whole("out.stem", episode_mix())
-}
-
-// The episode has seven samples, so its WAV ends with a zero byte that's written by itself.
-test "whatever fails, a WAV is the old mix or all of the new one" {
-  write_episode()
-  _ = render_to("whole.wav")
-  expect_old_mix_or_whole("out.wav", Fs.files["whole.wav"])
-}
-
-test "renders of one file at the same time leave a whole mix" {
-  write_episode()
-  results = simulate(only: [], () => tasks.map_index(3, i => try_render(i + 1)))
-  expect results == [true, true, true] and has_new_mix() and Fs.files.size == 4
 }
 
 // Exports a stem again, at the same length, once the render has read a few blocks.
@@ -373,13 +292,6 @@ test "a comment that only speaks of a stem doesn't part a ramp from its own" {
   expect Fs.files.get("out.stem") == stem_file([10, 10, 0, 0, 0, 0])
 }
 
-test "a play follows on from the last, and the cap goes by the mix and not the stem" {
-  write_session("stem voice.stem gain 1\n  play 1..3\n  play 4..end")
-  expect refusal("out.stem", 27) == over_cap(28, 27)
-  expect render_to("out.stem", 28, block_size: each(1..=5)).length == 4
-  expect Fs.files.get("out.stem") == stem_file([20, 30, 50, 60])
-}
-
 test "a stem may be played again, and is silent between its plays" {
   write_session("""
     stem voice.stem gain 1
@@ -465,11 +377,6 @@ test "the report counts in the mix's time" {
   expect Fs.files.get("out.stem") == stem_file(List.filled(48_000, Sample(0)) + [200, max_sample])
   levels = Levels { peak: 8_388_607, clipped: 1, first_clipped: 48_001 }
   expect report == Report { sample_rate: 48_000, length: 48_002, levels }
-}
-
-test "a mix that a play makes too long for the cap is refused before anything is written" {
-  write_session("stem sting.stem gain 1\n  play 0..end at {each("1:00:00", "60:00")}")
-  expect refusal("out.stem", 518_400_021) == over_cap(518_400_022, 518_400_021)
 }
 
 test "a position that's no sample or time is refused" {
@@ -651,15 +558,6 @@ test "a stem is read as raw, whatever it's called" {
     == "can't use take.wav: it doesn't begin with a stem's header"
 }
 
-test "the cap counts a WAV's header and its padding" {
-  (lines, needed_bytes) = each(("empty.stem gain 1", 44), ("voice.stem gain 1\nplay 0..3", 54))
-  write_session("stem {lines}")
-  max_bytes = each(needed_bytes - 28, needed_bytes - 1)
-  expect refusal("episode.wav", max_bytes) == over_cap(needed_bytes, max_bytes)
-  _ = render_to("episode.wav", needed_bytes)
-  expect Fs.files["episode.wav"].size == needed_bytes
-}
-
 test "a mix that's too long for a WAV is refused before anything is written, whatever the cap" {
   // A damaged name would ask for a raw mix, and this cap would let it take gigabytes.
   run_as_written()
@@ -669,11 +567,6 @@ test "a mix that's too long for a WAV is refused before anything is written, wha
     == "the mix has {length} samples, and a WAV holds at most 1431655752"
 
   expect refusal() == over_cap(16 + 3 * length, 1_000_000)
-}
-
-test "the longest WAV is only held back by its cap" {
-  write_session("stem sting.stem gain 1\nplay 0..end at 1431655750")
-  expect refusal("episode.wav") == over_cap(4_294_967_300, 1_000_000)
 }
 
 test "a rate that's too high for a WAV is refused before anything is written, but not as raw" {
@@ -736,59 +629,6 @@ test "a CR or a form feed at either end of a line is only white space" {
   write_session("\u{c}stem voice.stem gain 1\r\n# music\r\r\nstem music.stem gain 1\r")
   _ = render_to("out.stem")
   expect Fs.files.get("out.stem") == stem_file([1010, 1020, 1030, 1040, 1050, 1060])
-}
-
-fn bytes_written() -> Int { Disk.write_at.calls.sum(call => call.args.data.size) }
-
-// Waits until a render that runs beside this task has written this many bytes.
-fn wait_for_bytes(count: Int) {
-  while bytes_written() < count and tasks.yield_now() {}
-}
-
-// Each mix has over 2 MB still to write when it's canceled, and may write up to 1 MB. A file
-// that's away, as in the middle of a move, mustn't hide the cancel.
-test "a canceled render soon stops and keeps the old mix, whatever it's in the middle of" {
-  run_as_written()
-  write_session(
-    each(
-      "stem voice.stem gain 1\nplay 0..end at 1000000",
-      "stem voice.stem gain 1\nplay 0..3\nramp 0..900000 to 0\nplay 3..end at 1000000",
-      "stem voice.stem gain 1\nstem music.stem gain 1\nplay 0..end at 1000000",
-      "stem voice.stem gain 1\n" + List.filled_by(99, i => "play 0..1 at {i * 10_101}\n").join(""),
-    )
-  )
-
-  file_count = Fs.files.size
-  block_size = each(1000, 65_536, 100_000)
-  canceled_at = each(1, 300_000)
-  is_sheet_away = each(false, true)
-  expect tasks.cancel_when(
-    () => render_to("out.stem", 4_000_000, block_size),
-    () => {
-      wait_for_bytes(canceled_at)
-      if is_sheet_away { rename_now("mix.sheet", "away") }
-    },
-  ) fails io.Error { reason: :canceled, .. }
-
-  expect bytes_written() < canceled_at + 1_000_000
-  expect has_old_mix() and Fs.files.size == file_count
-}
-
-test "a render isn't upset by a file that's away for a while during a gap" {
-  run_as_written()
-  write_session("stem voice.stem gain 1\nplay 0..end at 400000")
-  name = each("mix.sheet", "voice.stem")
-  (report, _) = tasks.all(
-    () => render_to("out.stem", 4_000_000, 65_536),
-    () => {
-      wait_for_bytes(1)
-      rename_now(name, "away")
-      wait_for_bytes(500_000)
-      rename_now("away", name)
-    },
-  )
-
-  expect report == Report { sample_rate: 48_000, length: 400_006, levels: Levels { peak: 60 } }
 }
 
 // Where a session is kept: its folder on the disk, and what its names begin with in the grant.
@@ -938,43 +778,4 @@ test "a hard link to an input that's made at the output's name during the render
   expect render_layout(stems, :top, "out.stem", () => {
     expect file_details.make_hard_link("stems/voice.stem", "bounces/out.stem") succeeds
   }) fails Problem.output_is_input("out.stem")
-}
-
-// The files that renders have beside their output once they've all begun, as a kill would leave
-// them.
-fn unfinished_files(renders: Size) -> Map<Text, List<u8>> {
-  (found, _) = tasks.all(
-    () => {
-      wait_for_reads(4 * renders)
-      Map.of_pairs(Fs.files.filter_map((name, bytes) => if name.starts_with(".") {
-        (copy name, copy bytes)
-      } else {
-        none
-      }))
-    },
-    () => tasks.each_index(renders, _ => expect try_render(1)),
-  )
-
-  found
-}
-
-test "a killed render's hidden file is removed by the next, but one from beside another may stay" {
-  write_episode()
-  renders = each(1..=3)
-  left = unfinished_files(renders)
-  expect left.size == renders
-  for name, bytes in left {
-    expect name.starts_with(".out.stem.") and name.ends_with(".saving~")
-    Fs.write_file(name, bytes)
-  }
-
-  _ = render_to("out.stem")
-  expect has_new_mix() and Fs.files.size == 4 + renders - 1
-
-  // Removing those would take more than the output's grant.
-  output = Output.new(grants.fake_folder(), "out.stem", 1000)
-  expect output.folder.readable.list_names(".") == ["out.stem"]
-  for name, _ in left {
-    expect output.folder.remove(name) fails io.Error { reason: :denied, .. }
-  }
 }
