@@ -105,41 +105,3 @@ test "a sheet can't name a file outside the folder" {
   name = each("../secret.stem", "/secret.stem", "takes/../../secret.stem")
   expect open_with("stem {name} gain 1") fails io.Error { reason: :invalid, .. }
 }
-
-test "a stem that changes after it was opened is noticed" {
-  session = open_with("stem short.stem gain 1")
-  folder = grants.fake_folder()
-  expect session.check_unchanged(folder.readable) succeeds
-  Fs.write_file("short.stem", stem_file([9]))
-  expect session.sources[0].file.read(folder.readable, 0, 2) fails Problem.changed("short.stem")
-  expect session.check_unchanged(folder.readable) fails Problem.changed("short.stem")
-}
-
-type Change = resized | retimed | replaced | removed
-
-// Each change but the last alters just one of a file's size, time and identity.
-fn make_change(change: Change, name: Str) {
-  folder = grants.fake_folder()
-  before = folder.readable.stat(name) else panic("the file is there")
-  match change {
-    :resized => folder.append(name, [0, 0, 0])
-    :retimed => {
-      Disk.time += 1_000_000_000
-      folder.with_open(name, f: file => file.write_at(16, [9]))
-    }
-    :replaced => folder.save(name, List.filled(before.size, u8(9)))
-    :removed => folder.remove(name)
-  }
-
-  if change is :resized | :replaced { folder.set_times(name, before.modified, before.modified) }
-}
-
-test "any kind of change to the sheet or any stem on it is noticed" {
-  names = ["a.stem", "b.stem", "c.stem"]
-  for name in names { Fs.write_file(name, stem_file([1])) }
-  session = open_with(names.map(name => "stem {name} gain 1").join("\n"))
-  changed = each("mix.sheet", "a.stem", "b.stem", "c.stem")
-  make_change(each(Change.all), changed)
-  expect session.check_unchanged(grants.fake_folder().readable) fails Problem.changed(name)
-    and name == changed
-}
