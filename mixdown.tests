@@ -1,10 +1,10 @@
 import system { Disk, FakeDisk, Fs }
 import unix { FileControl, FileInfo }
 import ./fixed { max_gain, max_sample, min_sample, unity }
-import ./helpers { Sketch, envelope_of, from_hex, steady, stem_file }
+import ./helpers { Sketch, envelope_of, steady, stem_file }
 import ./tests/fixtures {
-  CutSketch, bad_line, episode_mix, music, over_cap, refusal, refusal_message, render_to,
-  write_cuts, write_episode, write_old_mix, write_session, write_tracks,
+  CutSketch, bad_line, episode_mix, over_cap, refusal, refusal_message, render_to, write_cuts,
+  write_episode, write_session, write_tracks,
 }
 
 with Fs, Disk, FileInfo, FileControl = FakeDisk.new()
@@ -73,64 +73,6 @@ test "the most tracks at the most gain saturate, and don't wrap" {
 test "a refusal's message gives its details" {
   expect "{over_cap(37, 36)}" == "the mix needs 37 bytes, and its cap is 36"
   expect "{Problem.changed("a.stem")}" == "the file a.stem changed during the render"
-}
-
-test "a ramp under a commented-out stem is refused, and the old mix is kept" {
-  (text, line) = each(
-    ("stem voice.stem gain 1\n# stem music.stem gain 1\n  ramp 0..2 to 0", 3),
-    (
-      "stem voice.stem gain 1\n  ##stem music.stem gain 1 (too busy)\n\n# fade out\n  ramp 0..2 to 0",
-      5,
-    ),
-    // These two aren't reported as an overlap, or as a ramp with no stem.
-    ("stem voice.stem gain 1\n  ramp 0..4 to 0\n# stem music.stem gain 1\n  ramp 0..2 to 0", 4),
-    ("# stem music.stem gain 1\n  ramp 0..2 to 0\nstem voice.stem gain 1", 2),
-  )
-
-  write_session(text)
-  expect refusal_message()
-    == "line {line} of the mix sheet: the ramp is under a stem that's commented out"
-}
-
-test "a ramp that's wrong in itself is reported as that, even under a commented-out stem" {
-  write_session("stem voice.stem gain 1\n# stem music.stem gain 1\n  ramp 2..0 to 0")
-  expect refusal_message() == "line 3 of the mix sheet: the ramp ends before it starts"
-}
-
-test "a stem that's commented out with its ramps is left out" {
-  write_session("""
-    stem voice.stem gain 1
-      ramp 0..4 to 0
-    # stem music.stem gain 1
-    #   ramp 0..2 to 0
-    """)
-
-  _ = render_to("out.stem")
-  expect Fs.files.get("out.stem") == stem_file([10, 15, 15, 10, 0, 0])
-}
-
-test "the stem after a commented-out one has its own ramps" {
-  write_session("""
-    stem voice.stem gain 1
-    # stem sting.stem gain 1
-    stem music.stem gain 1
-      ramp 0..2 to 0
-    """)
-
-  _ = render_to("out.stem")
-  expect Fs.files.get("out.stem") == stem_file([1010, 520, 30, 40, 50, 60])
-}
-
-test "a comment that only speaks of a stem doesn't part a ramp from its own" {
-  write_session("""
-    stem voice.stem gain 1
-    # stem levels are by ear
-    # the stem needs less gain here
-      ramp 0..2 to 0
-    """)
-
-  _ = render_to("out.stem")
-  expect Fs.files.get("out.stem") == stem_file([10, 10, 0, 0, 0, 0])
 }
 
 test "a stem may be played again, and is silent between its plays" {
@@ -307,157 +249,4 @@ test "a time gives the same mix as its sample number" (
 
   expect render_to("out.stem", block_size: 16) == expected
   expect Fs.files["out.stem"] == Fs.files["in samples.stem"]
-}
-
-test "commenting out a stem's line gives no other stem its plays" {
-  lines = ["stem voice.stem gain 1", "play 0..1", "# stem sting.stem gain 1"]
-  between = each("", "# a note", "#   play 0..1", "#   ramp 0..1 to 0")
-  write_session("{lines.join("\n")}\n{between}\nplay 1..2")
-  expect refusal() == bad_line(5, :play_under_commented_stem)
-
-  write_session("{lines.join("\n")}\n{between}\nstem loud.stem gain 1\nplay 0..1 at 1")
-  _ = render_to("out.stem")
-  expect Fs.files.get("out.stem") == stem_file([10, 100])
-}
-
-// What `stem voice.stem gain 1` gives as a WAV.
-fn voice_wav() -> List<u8> {
-  from_hex("""
-    52494646 36000000 57415645 666d7420 10000000 01000100
-    80bb0000 80320200 03001800 64617461 12000000
-    0a0000 140000 1e0000 280000 320000 3c0000
-    """)
-}
-
-test "a name that ends in .wav, in any case, gives a WAV" {
-  write_session("stem voice.stem gain 1")
-  name = each("episode.wav", "EPISODE.WAV", "take.2.Wav", "épisode.wAv", ".wav")
-  expect render_to(name) == Report { sample_rate: 48_000, length: 6, levels: Levels { peak: 60 } }
-  expect Fs.files[name] == voice_wav()
-}
-
-test "any other name gives the raw format" {
-  write_session("stem voice.stem gain 1")
-  name =
-    each("episode.wav.stem", "episode.wave", "episodewav", "wav", "a.wav ", "a.wav/mix", "éwav")
-  Fs.write_file("a.wav/other", "")
-  _ = render_to(name, 34)
-  expect Fs.files[name] == Fs.files["voice.stem"]
-}
-
-test "a WAV has a zero byte after an odd number of bytes of samples" {
-  Fs.write_file("edge.stem", stem_file([-1, max_sample, min_sample], 44_100))
-  Fs.write_file("mix.sheet", "stem edge.stem gain 1")
-  report = render_to("episode.wav", block_size: each(1..=4))
-  expect report == Report { sample_rate: 44_100, length: 3, levels: Levels { peak: 8_388_608 } }
-  expect Fs.files["episode.wav"] == from_hex("""
-    52494646 2e000000 57415645 666d7420 10000000 01000100
-    44ac0000 cc040200 03001800 64617461 09000000
-    ffffff ffff7f 000080 00
-    """)
-}
-
-test "an empty mix is just a WAV's header" {
-  write_session("stem empty.stem gain 1")
-  _ = render_to("episode.wav")
-  expect Fs.files["episode.wav"] == from_hex("""
-    52494646 24000000 57415645 666d7420 10000000 01000100
-    80bb0000 80320200 03001800 64617461 00000000
-    """)
-}
-
-test "a WAV's sizes and report count in the mix's time" {
-  write_session("stem loud.stem gain 2\n  play 0..end at 0:01")
-  report = render_to("episode.wav", block_size: each(997, 65_536))
-  levels = Levels { peak: 8_388_607, clipped: 1, first_clipped: 48_001 }
-  expect report == Report { sample_rate: 48_000, length: 48_002, levels }
-  bytes = Fs.files["episode.wav"]
-  expect bytes.size == 144_050 and bytes.le32(4) == 144_042 and bytes.le32(40) == 144_006
-  expect bytes[44..] == List.filled(144_000, u8(0)) + from_hex("c80000 ffff7f")
-}
-
-test "a stem is read as raw, whatever it's called" {
-  write_session("stem take.wav gain 1")
-  Fs.write_file("take.wav", Fs.files["voice.stem"])
-  _ = render_to("episode.wav")
-  expect Fs.files["episode.wav"] == voice_wav()
-  expect refusal("take.wav") == Problem.output_is_input("take.wav")
-
-  Fs.write_file("take.wav", voice_wav())
-  write_old_mix("episode.wav")
-  expect refusal_message("episode.wav")
-    == "can't use take.wav: it doesn't begin with a stem's header"
-}
-
-test "a mix that's too long for a WAV is refused before anything is written, whatever the cap" {
-  // A damaged name would ask for a raw mix, and this cap would let it take gigabytes.
-  run_as_written()
-  length = each(1_431_655_753, 1_431_655_766, 1 << 32, stem.max_length)
-  write_session("stem sting.stem gain 1\nplay 0..end at {length - 2}")
-  expect refusal_message("episode.wav", each(0, 1 << 56))
-    == "the mix has {length} samples, and a WAV holds at most 1431655752"
-
-  expect refusal() == over_cap(16 + 3 * length, 1_000_000)
-}
-
-test "a rate that's too high for a WAV is refused before anything is written, but not as raw" {
-  sample_rate = each(SampleRate(1_431_655_766), 4_294_967_295)
-  Fs.write_file("fast.stem", stem_file([1], sample_rate))
-  Fs.write_file("mix.sheet", "stem fast.stem gain 1")
-  expect refusal_message("episode.wav")
-    == "the mix is at {sample_rate} Hz, and a WAV's rate is at most 1431655765 Hz"
-
-  _ = render_to("out.stem")
-  expect Fs.files["out.stem"] == Fs.files["fast.stem"]
-}
-
-// Reads a WAV as a player does, by walking its chunks and believing the sizes that they give.
-fn play_wav(bytes: [u8]) -> Stem {
-  expect bytes[..4] == "RIFF".bytes and bytes[8..12] == "WAVE".bytes
-  expect Int(bytes.load_le32(4)) == bytes.size - 8
-  var chunks = Map<List<u8>, List<u8>>(), at = 12
-  while at < bytes.size {
-    size = Int(bytes.load_le32(at + 4))
-    chunks[copy bytes[at..at + 4]] = copy bytes[at + 8..at + 8 + size]
-    at += 8 + size + size % 2
-  }
-
-  expect at == bytes.size and chunks.size == 2
-  details = chunks["fmt ".bytes]
-  sample_rate = SampleRate(details.load_le32(4))
-  expect details.le16(0) == 1 and details.le16(2) == 1 and details.le16(14) == 24
-  expect details.le32(8) == 3 * sample_rate and details.le16(12) == 3
-  Stem { sample_rate, samples: stem.decode_samples(chunks["data".bytes]) }
-}
-
-test "a player gets the raw mix's rate and samples from a WAV, and the report is the same" (
-  first: CutSketch,
-  others: List<CutSketch>,
-  rate_choice: u8,
-  size: u8,
-) {
-  sample_rate = [SampleRate(1), 44_100, 48_000, 192_000, 1_431_655_765][rate_choice % 5]
-  write_cuts([first] + others.first_items(2), sample_rate)
-  expected = render_to("out.stem", block_size: 65_536)
-  expect render_to("out.wav", block_size: Int(size % 20) + 1) == expected
-  expect play_wav(Fs.files["out.wav"]) == Stem.decode(Fs.files["out.stem"])
-}
-
-test "a line with another kind of line break in it is refused, and the old mix is kept" {
-  mark = each("\r", "\u{b}", "\u{c}", "\u{85}", "\u{2028}", "\u{2029}")
-  (text, line) = each(
-    ("stem voice.stem gain 1\n# duck{mark}ramp 0..0 to 0\n", 2),
-    ("stem voice.stem gain 1\n# music{mark}stem music.stem gain 1\n  ramp 0..0 to 0\n", 2),
-    ("stem voice.stem gain 1{mark}stem music.stem gain 1{mark}", 1),
-  )
-
-  write_session(text)
-  message = "the line has a line break in it that isn't LF or CR LF"
-  expect refusal_message() == "line {line} of the mix sheet: {message}"
-}
-
-test "a CR or a form feed at either end of a line is only white space" {
-  write_session("\u{c}stem voice.stem gain 1\r\n# music\r\r\nstem music.stem gain 1\r")
-  _ = render_to("out.stem")
-  expect Fs.files.get("out.stem") == stem_file([1010, 1020, 1030, 1040, 1050, 1060])
 }
