@@ -1,9 +1,12 @@
 // The mix and its report. The rest of what a render does is tested in tests/, a topic to a file.
+import file_details
 import system { Disk, FakeDisk, Fs }
 import unix { FileControl, FileInfo }
 import ./fixed { max_gain, max_sample, min_sample, unity }
 import ./helpers { Sketch, envelope_of, steady, stem_file }
-import ./tests/fixtures { episode_mix, over_cap, render_to, write_episode, write_tracks }
+import ./tests/fixtures {
+  episode_mix, over_cap, render_to, voice, write_episode, write_session, write_tracks,
+}
 
 with Fs, Disk, FileInfo, FileControl = FakeDisk.new()
 
@@ -25,17 +28,20 @@ test "empty stems make an empty mix, from a sheet of any name" {
   expect Fs.files.get("out.stem") == stem_file([], 8000)
 }
 
-// Lets the tests in tests/ try the grant that Output.new has narrowed.
-pub fn grant_of(take output: Output) -> Writable { output.folder }
+test "one file under two names is mixed twice" {
+  write_session("stem voice.stem gain 1\nstem again.stem gain 0.5")
+  file_details.make_hard_link("voice.stem", "again.stem")
+  _ = render_to("out.stem")
+  expect Fs.files.get("out.stem") == stem_file([15, 30, 45, 60, 75, 90])
+}
 
-test "an output's grant reaches no other file" {
-  write_episode()
-  output = Output.new(grants.fake_folder(), "out.stem", 1000)
-  name = each("host.stem", "new.stem", "takes/out.stem")
-  expect output.folder.save(name, "x") fails io.Error { reason: :denied, .. }
-  expect output.folder.remove(name) fails io.Error { reason: :denied, .. }
-  expect output.folder.readable.read(name) fails io.Error { reason: :denied, .. }
-  expect Disk.changes_tried == 0
+test "a stem's name counts from the top of the folder, even if the sheet is in a subfolder" {
+  Fs.write_file("voice.stem", stem_file(voice))
+  Fs.write_file("sub/voice.stem", stem_file([7]))
+  Fs.write_file("sub/mix.sheet", "stem voice.stem gain 1")
+  output = Output.new(grants.fake_folder(), "out.stem", 1_000_000)
+  _ = render(grants.fake_folder().readable, output, "sub/mix.sheet")
+  expect Fs.files.get("out.stem") == stem_file(voice)
 }
 
 test "the file holds what the plain loop gives" (first: Sketch, others: List<Sketch>, size: u8) {
@@ -71,4 +77,17 @@ test "the most tracks at the most gain saturate, and don't wrap" {
 test "a refusal's message gives its details" {
   expect "{over_cap(37, 36)}" == "the mix needs 37 bytes, and its cap is 36"
   expect "{Problem.changed("a.stem")}" == "the file a.stem changed during the render"
+}
+
+// Lets the tests in tests/ try the grant that Output.new has narrowed.
+pub fn grant_of(take output: Output) -> Writable { output.folder }
+
+test "an output's grant reaches no other file" {
+  write_episode()
+  output = Output.new(grants.fake_folder(), "out.stem", 1000)
+  name = each("host.stem", "new.stem", "takes/out.stem")
+  expect output.folder.save(name, "x") fails io.Error { reason: :denied, .. }
+  expect output.folder.remove(name) fails io.Error { reason: :denied, .. }
+  expect output.folder.readable.read(name) fails io.Error { reason: :denied, .. }
+  expect Disk.changes_tried == 0
 }

@@ -6,7 +6,7 @@ import tasks
 import unix { FileControl, FileInfo }
 import ../fixed { Sample, unity }
 import ../helpers { steady, stem_file }
-import ../mixdown { Problem, render }
+import ../mixdown { Problem }
 import ../session { Session }
 import ./fixtures {
   has_old_mix, rename_now, render_to, wait_for_reads, write_episode, write_old_mix, write_session,

@@ -1,8 +1,9 @@
 // What a commented-out stem or a line break does to a mix. sheet.tests tries the parser by itself.
 import system { Disk, FakeDisk, Fs }
 import unix { FileControl, FileInfo }
+import ../fixed { Sample }
 import ../helpers { stem_file }
-import ./fixtures { bad_line, music, refusal, refusal_message, render_to, write_session }
+import ./fixtures { bad_line, music, refusal, refusal_message, render_to, voice, write_session }
 
 with Fs, Disk, FileInfo, FileControl = FakeDisk.new()
 
@@ -73,6 +74,18 @@ test "commenting out a stem's line gives no other stem its plays" {
   write_session("{lines.join("\n")}\n{between}\nstem loud.stem gain 1\nplay 0..1 at 1")
   _ = render_to("out.stem")
   expect Fs.files.get("out.stem") == stem_file([10, 100])
+}
+
+test "commenting out a play moves those that follow on, and with none left the stem plays whole" {
+  (lines, samples) = each<(Text, List<Sample>)>(
+    ("play 0..2\nplay 2..4 at 8\nplay 4..6", [10, 20, 0, 0, 0, 0, 0, 0, 30, 40, 50, 60]),
+    ("play 0..2\n#play 2..4 at 8\nplay 4..6", [10, 20, 50, 60]),
+    ("#play 0..2\n#play 2..4 at 8\n#play 4..6", voice),
+  )
+
+  write_session("stem voice.stem gain 1\n{lines}")
+  _ = render_to("out.stem")
+  expect Fs.files.get("out.stem") == stem_file(samples)
 }
 
 test "a line with another kind of line break in it is refused, and the old mix is kept" {

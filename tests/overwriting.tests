@@ -170,6 +170,46 @@ test "an output that's named like a stem is refused at once if neither's folder 
   }
 }
 
+test "a name that differs from a stem's by case alone is refused too, if neither folder is seen" {
+  Fs.write_file("stems/real/voice.stem", stem_file(voice))
+  Fs.write_file("stems/mix.sheet", "stem takes/voice.stem gain 1")
+  file_details.make_symlink("real", "stems/takes")
+  io.make_folders("bounces/mixes")
+  stems = grants.readable("stems")
+  namesake = Output.new(grants.writable("bounces"), "mixes/VOICE.stem", 1_000_000)
+  expect render(stems, namesake) fails Problem(found)
+    and "{found}"
+      == "the output mixes/VOICE.stem is named like the mix sheet or one of its stems, and can't be seen to be in another folder"
+
+  expect io.list_names("bounces/mixes").is_empty()
+  _ = render(stems, Output.new(grants.writable("bounces"), "mixes/episode.stem", 1_000_000))
+  expect Fs.files["bounces/mixes/episode.stem"] == stem_file(voice)
+}
+
+test "a stem that's moved during the render is in doubt, if the save's folder can't be seen" {
+  stems = write_layout(:top, false, "bounces/mixes")
+  expect render_layout(stems, :top, "mixes/voice.stem", () => {
+    Fs.write_file("new stems/note", "")
+    move_session("stems", "new stems", :link, :nothing)
+  }) fails Problem.output_may_be_input("mixes/voice.stem")
+}
+
+// In these two, the output's name stops leading to the save's folder, so the disk can't be asked.
+test "a stem that's moved beside the output is in doubt, if their names differ by case alone" {
+  stems = write_layout(:top, false, "bounces")
+  expect render_layout(stems, :top, "VOICE.stem", () => {
+    move_session("stems", "bounces", :folder_moved_there, :nothing)
+  }) fails Problem.output_may_be_input("VOICE.stem")
+}
+
+test "a stem that was beside the output all along is clear of it, if they differ by case alone" {
+  stems = write_layout(:top, false, "stems")
+  link_now("bounces", "stems")
+  _ = render_layout(stems, :top, "VOICE.stem", () => rename_now("bounces", "old link"))
+  expect Fs.files["stems/VOICE.stem"] == short_mix()
+  expect Fs.files["stems/voice.stem"] == stem_file(voice)
+}
+
 test "a hard link to an input that's made at the output's name during the render is kept" {
   stems = write_layout(:top, false, "bounces")
   expect render_layout(stems, :top, "out.stem", () => {

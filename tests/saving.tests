@@ -1,11 +1,12 @@
 // The output is the old mix or all of the new one, through faults, crashes, races and cancels.
+import file_details
 import grants
 import io
 import sim
-import system { Disk, FakeDisk, Fs }
+import system { Disk, FakeDisk, Fs, any_path }
 import tasks
 import unix { FileControl, FileInfo }
-import ../mixdown { Levels, Output, Report, grant_of }
+import ../mixdown { Levels, Output, Report, render, grant_of }
 import ./fixtures {
   episode_mix, has_new_mix, has_old_mix, rename_now, render_to, try_render, wait_for_reads,
   write_episode, write_old_mix, write_session,
@@ -46,6 +47,16 @@ test "renders of one file at the same time leave a whole mix" {
   write_episode()
   results = simulate(only: [], () => tasks.map_index(3, i => try_render(i + 1)))
   expect results == [true, true, true] and has_new_mix() and Fs.files.size == 4
+}
+
+test "a mix has the mode of the one that it replaces, and a new one is private" {
+  write_session("stem voice.stem gain 1")
+  write_old_mix("bounces/out.stem")
+  file_details.chmod("bounces/out.stem", 0o640)
+  (name, mode) = each(("out.stem", 0o640), ("new.stem", 0o600))
+  _ = render(grants.readable("."), Output.new(grants.writable("bounces"), name, 1_000_000))
+  expect Fs.files["bounces/{name}"] == Fs.files["voice.stem"]
+  expect file_details.metadata(any_path("bounces/{name}"), false)?.mode == mode
 }
 
 fn bytes_written() -> Int { Disk.write_at.calls.sum(call => call.args.data.size) }

@@ -5,7 +5,9 @@ import ../fixed { Sample }
 import ../helpers { stem_file }
 import ../mixdown { Mistake }
 import ../stem { SampleRate }
-import ./fixtures { CutSketch, bad_line, refusal, render_to, write_cuts, write_session }
+import ./fixtures {
+  CutSketch, bad_line, refusal, refusal_message, render_to, write_cuts, write_session,
+}
 
 with Fs, Disk, FileInfo, FileControl = FakeDisk.new()
 
@@ -51,6 +53,42 @@ test "each rule refuses a time as it would its sample" {
 
   write_session("stem voice.stem gain 1\n{lines}")
   expect refusal() == bad_line(line, mistake)
+}
+
+test "an overlap comes ahead of a later mistake, unless its stem has had a ramp with a time" {
+  (first, overlapping, timed) = ("ramp 0..4 to 0", "ramp 2..3 to 1", "ramp 0:01..0:02 to 1")
+  write_session("stem voice.stem gain 1\n{first}\n{overlapping}\n{timed}\nfade")
+  expect refusal_message()
+    == "line 3 of the mix sheet: the ramp starts before the one above it has ended"
+
+  (lines, line, mistake) = each(
+    ("{first}\n{timed}\n{overlapping}\nfade", 5, Mistake.unknown_line),
+    ("{first}\n{timed}\n{overlapping}", 4, Mistake.overlapping_ramp),
+    // Two ramps in samples wait for the rate too, if a time comes before them.
+    ("ramp 0..0:00 to 1\n{first}\n{overlapping}\nfade", 5, Mistake.unknown_line),
+    ("ramp 0..0:00 to 1\n{first}\n{overlapping}", 4, Mistake.overlapping_ramp),
+    // A time in a play or in another stem's ramp makes no difference.
+    ("play 0..end at 0:01\n{first}\n{overlapping}\nfade", 4, Mistake.overlapping_ramp),
+    ("{timed}\nstem music.stem gain 1\n{first}\n{overlapping}\nfade", 5, Mistake.overlapping_ramp),
+    // A ramp in samples that runs backward never waits.
+    ("{timed}\nramp 3..2 to 1\nfade", 3, Mistake.backward_ramp),
+    ("ramp 0:02..0:01 to 1\nfade", 3, Mistake.unknown_line),
+  )
+
+  write_session("stem voice.stem gain 1\n{lines}")
+  expect refusal() == bad_line(line, mistake)
+}
+
+test "a ramp in times may touch ramps in samples, and one past the end adds no length" {
+  write_session("""
+    stem voice.stem gain 1
+      ramp 0..2 to 0
+      ramp 0:00.00004..0:00.00008 to 1
+      ramp 4..8 to 3
+    """)
+
+  _ = render_to("out.stem", block_size: each(1..=9))
+  expect Fs.files.get("out.stem") == stem_file([10, 10, 0, 20, 50, 90])
 }
 
 // As exact times, these plays would go past the end and overlap, and the ramp would be backward.

@@ -6,7 +6,7 @@ import ../helpers { from_hex, stem_file }
 import ../mixdown { Levels, Problem, Report }
 import ../stem { SampleRate, Stem }
 import ./fixtures {
-  CutSketch, over_cap, refusal, refusal_message, render_to, write_cuts, write_old_mix,
+  CutSketch, over_cap, refusal, refusal_message, render_to, voice, write_cuts, write_old_mix,
   write_session,
 }
 
@@ -101,6 +101,17 @@ test "a rate that's too high for a WAV is refused before anything is written, bu
 
   _ = render_to("out.stem")
   expect Fs.files["out.stem"] == Fs.files["fast.stem"]
+}
+
+test "a WAV's rate is refused ahead of its length, and its length ahead of its cap" {
+  write_session("stem voice.stem gain 1\n  play 0..end at 1431655753")
+  write_old_mix("episode.wav")
+  expect refusal_message("episode.wav", 100)
+    == "the mix has 1431655759 samples, and a WAV holds at most 1431655752"
+
+  Fs.write_file("voice.stem", stem_file(voice, 1_431_655_766))
+  expect refusal_message("episode.wav", 100)
+    == "the mix is at 1431655766 Hz, and a WAV's rate is at most 1431655765 Hz"
 }
 
 // Reads a WAV as a player does, by walking its chunks and believing the sizes that they give.
