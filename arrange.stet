@@ -1,22 +1,20 @@
 // Works out the part of a sheet that depends on its stems' headers.
 import ./envelope { Envelope, Ramp }
+import ./fixed { Gain }
 import ./playlist { Play, Playlist }
 import ./position { Position }
-import ./sheet { BadLine, Entry, Mistake, PlayLine, RampLine }
+import ./sheet { BadLine, Mistake, PlayLine, RampLine, check_forward }
 import ./stem { Header, SampleRate, max_length }
 
-pub fn ramps(entry: Entry, sample_rate: SampleRate) -> Envelope fails BadLine {
-  claim if succeeds {
-    has_ramps(result, entry.envelope, entry.later_ramps, sample_rate)
-  }
+pub fn ramps(initial: Gain, lines: [RampLine], sample_rate: SampleRate) -> Envelope fails BadLine {
+  claim if succeeds { has_ramps(result, initial, lines, sample_rate) }
+  claim if fails bad { is_bad_ramp(bad, lines, sample_rate) }
 
-  claim if fails bad { is_bad_ramp(bad, entry, sample_rate) }
+  var envelope = Envelope.new(initial)
+  for index, written in lines {
+    invariant has_ramps(envelope, initial, lines[..index], sample_rate)
 
-  var envelope = copy entry.envelope
-  for index, written in entry.later_ramps {
-    invariant has_ramps(envelope, entry.envelope, entry.later_ramps[..index], sample_rate)
-
-    add_ramp(edit envelope, written, sample_rate) catch mistake {
+    place_ramp(edit envelope, written, sample_rate) catch mistake {
       fail BadLine { line: written.line, mistake }
     }
   }
@@ -24,9 +22,10 @@ pub fn ramps(entry: Entry, sample_rate: SampleRate) -> Envelope fails BadLine {
   envelope
 }
 
-fn add_ramp(edit envelope: Envelope, written: RampLine, sample_rate: SampleRate) fails Mistake {
-  start = sample_of(written.start, sample_rate)
-  sheet.extend(edit envelope, start, sample_of(written.end, sample_rate), written.target)
+fn place_ramp(edit envelope: Envelope, written: RampLine, sample_rate: SampleRate) fails Mistake {
+  (start, end) = (sample_of(written.start, sample_rate), sample_of(written.end, sample_rate))
+  check_forward(start, end)
+  if not envelope.add(Ramp { start, end, target: written.target }) { fail :overlapping_ramp }
 }
 
 pub fn plays(lines: [PlayLine], header: Header) -> Playlist fails BadLine {
@@ -41,7 +40,7 @@ pub fn plays(lines: [PlayLine], header: Header) -> Playlist fails BadLine {
   for index, written in lines {
     invariant are_placed(placed.plays, lines[..index], header)
 
-    add_play(edit placed, written, header) catch mistake {
+    place_play(edit placed, written, header) catch mistake {
       fail BadLine { line: written.line, mistake }
     }
   }
@@ -49,7 +48,7 @@ pub fn plays(lines: [PlayLine], header: Header) -> Playlist fails BadLine {
   placed
 }
 
-fn add_play(edit placed: Playlist, written: PlayLine, header: Header) fails Mistake {
+fn place_play(edit placed: Playlist, written: PlayLine, header: Header) fails Mistake {
   rate = header.sample_rate
   from = sample_of(written.from, rate)
   to = if written.to is some(given) { sample_of(given, rate) } else { header.length }
@@ -67,14 +66,11 @@ fn sample_of(given: Position, sample_rate: SampleRate) -> Size fails Mistake {
 // The claims above are written in these terms. They only know a position by its nearest sample, so
 // a time counts just as that sample's number would.
 
-// Whether the envelope is `first` with these ramps after its own.
-pub spec fn has_ramps(envelope: Envelope, first: Envelope, lines: [RampLine], rate: Int) -> Bool {
-  envelope.initial == first.initial
-    and envelope.ramps.size == first.ramps.size + lines.size
-    and envelope.ramps[..first.ramps.size] == first.ramps
-    and every i, written in lines {
-      is_ramp_of(envelope.ramps[first.ramps.size + i], written, rate)
-    }
+// Whether the envelope starts at this gain, and has just these ramps.
+pub spec fn has_ramps(envelope: Envelope, initial: Gain, lines: [RampLine], rate: Int) -> Bool {
+  envelope.initial == initial
+    and envelope.ramps.size == lines.size
+    and every i, written in lines { is_ramp_of(envelope.ramps[i], written, rate) }
 }
 
 spec fn is_ramp_of(ramp: Ramp, written: RampLine, rate: Int) -> Bool {
@@ -83,30 +79,24 @@ spec fn is_ramp_of(ramp: Ramp, written: RampLine, rate: Int) -> Bool {
     and ramp.target == written.target
 }
 
-// Whether one of the stem's ramps is on this line, and really has this mistake.
-pub spec fn is_bad_ramp(bad: BadLine, entry: Entry, rate: Int) -> Bool {
-  any i, written in entry.later_ramps {
-    written.line == bad.line
-      and has_ramp_mistake(bad.mistake, entry.envelope, entry.later_ramps[..i], written, rate)
+// Whether one of these ramps is on this line, and really has this mistake.
+pub spec fn is_bad_ramp(bad: BadLine, lines: [RampLine], rate: Int) -> Bool {
+  any i, written in lines {
+    written.line == bad.line and has_ramp_mistake(bad.mistake, written, lines[..i], rate)
   }
 }
 
 spec fn has_ramp_mistake(
   mistake: Mistake,
-  first: Envelope,
-  above: [RampLine],
   written: RampLine,
+  above: [RampLine],
   rate: Int,
 ) -> Bool {
   (start, end) = (written.start.nearest(rate), written.end.nearest(rate))
   match mistake {
     :bad_position => max(start, end) > 1 << 56
     :backward_ramp => end < start
-    :overlapping_ramp => if above.last() is some(previous) {
-      start < previous.end.nearest(rate)
-    } else {
-      first.ramps.last() is some(previous) and start < previous.end
-    }
+    :overlapping_ramp => above.last() is some(previous) and start < previous.end.nearest(rate)
     else => false
   }
 }

@@ -47,7 +47,7 @@ spec fn is_misplaced(folder: Readable, bad: sheet.BadLine) -> Bool {
 }
 
 pub spec fn has_mistake(entry: sheet.Entry, header: stem.Header, bad: sheet.BadLine) -> Bool {
-  arrange.is_bad_ramp(bad, entry, header.sample_rate)
+  arrange.is_bad_ramp(bad, entry.ramps, header.sample_rate)
     or arrange.is_bad_play(bad, entry.plays, header)
 }
 

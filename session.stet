@@ -84,12 +84,9 @@ fn sources_of(entries: [sheet.Entry], files: [StemFile]) -> List<Source> fails s
 
   var sources = List<Source>()
   for index, file in files {
-    envelope = arrange.ramps(entries[index], file.header.sample_rate)
-    sources.push(Source {
-      file,
-      envelope,
-      playlist: arrange.plays(entries[index].plays, file.header),
-    })
+    entry = entries[index]
+    envelope = arrange.ramps(entry.gain, entry.ramps, file.header.sample_rate)
+    sources.push(Source { file, envelope, playlist: arrange.plays(entry.plays, file.header) })
   }
 
   sources
@@ -308,7 +305,7 @@ spec fn are_listed(sources: [Source], entries: [sheet.Entry]) -> Bool {
 
 // Whether the stem has the entry's gains and plays.
 spec fn Source.is_arranged(self, entry: sheet.Entry) -> Bool {
-  arrange.has_ramps(@envelope, entry.envelope, entry.later_ramps, @file.header.sample_rate)
+  arrange.has_ramps(@envelope, entry.gain, entry.ramps, @file.header.sample_rate)
     and arrange.has_plays(@playlist, entry.plays, @file.header)
 }
 

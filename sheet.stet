@@ -7,20 +7,13 @@
 //     stem music.stem gain 0.8
 //       ramp 48000..96000 to 0.25
 import unicode
-import ./envelope { Envelope, Ramp }
 import ./fixed { Gain, max_gain, parse_gain, unity }
 import ./position { Position }
 import ./track { max_tracks }
 
-// A stem's file name, its gain over time, and its plays. A time needs the stems' rate, so the first
-// ramp that has one, and each ramp after it, waits in `later_ramps`. The others are checked as
-// they're read, so that a sheet in samples is refused at its first mistake.
-pub data Entry {
-  name: Text,
-  envelope: Envelope,
-  later_ramps: List<RampLine> = [],
-  plays: List<PlayLine> = [],
-}
+// A stem's file name, the gain that it starts at, and its ramps and plays as they're written.
+// arrange.stet turns those into samples, once the stem's header is known.
+pub data Entry { name: Text, gain: Gain, ramps: List<RampLine> = [], plays: List<PlayLine> = [] }
 
 pub data RampLine { line: Int, start: Position, end: Position, target: Gain }
 
@@ -69,6 +62,16 @@ Mistake is Shown {
 // The first line is number 1.
 pub data BadLine { line: Int, mistake: Mistake }
 
+// What the parser has made of the lines so far.
+data Draft {
+  entries: List<Entry> = [],
+  is_under_commented_stem: Bool = false,
+  // The sample where the last stem's ramps end, or none once one of them has had a time.
+  ramps_end: Size? = 0,
+}
+
+// A ramp's order is checked here too, as far as that takes no sample rate, so that a sheet in
+// samples is refused at its first mistake.
 pub fn parse(text: Str) -> List<Entry> fails BadLine {
   claim if succeeds { result.size <= max_tracks and has_no_repeats(result) }
 
@@ -98,21 +101,21 @@ pub fn parse(text: Str) -> List<Entry> fails BadLine {
       and (bad.mistake is :odd_line_break) == has_odd_break(line.trim())
   }
 
-  var entries = List<Entry>(), is_under_commented_stem = false
+  var draft = Draft {}
 
   lines = lines_in(text)
   for index, line in lines {
-    invariant is_under_commented_stem == follows_commented_stem(lines, index)
+    invariant draft.is_under_commented_stem == follows_commented_stem(lines, index)
     invariant every earlier in 0..index {
       not is_stray(lines, earlier, "ramp") and not is_stray(lines, earlier, "play")
     }
 
-    add_line(edit entries, edit is_under_commented_stem, index + 1, line.trim()) catch mistake {
+    draft.add_line(index + 1, line.trim()) catch mistake {
       fail BadLine { line: index + 1, mistake }
     }
   }
 
-  entries
+  draft.entries
 }
 
 // Some editors begin a text file with a byte order mark.
@@ -143,60 +146,52 @@ spec fn has_no_repeats(entries: [Entry]) -> Bool {
   }
 }
 
-fn add_line(edit entries: List<Entry>, edit is_under_commented_stem: Bool, number: Int, line: Str)
-    fails Mistake {
-  claim if has_no_repeats(old entries) { has_no_repeats(entries) }
+fn Draft.add_line(edit self, number: Int, line: Str) fails Mistake {
+  claim if has_no_repeats(old @entries) { has_no_repeats(@entries) }
 
   if has_odd_break(line) { fail :odd_line_break }
-  if is_commented_stem(line) { is_under_commented_stem = true }
+  if is_commented_stem(line) { @is_under_commented_stem = true }
   if line.is_empty() or line.starts_with("#") { return }
   match line.words().list() {
     ["stem", _, .., "gain", gain] => {
       // The name is all that's between the words around it, so it may have spaces.
       name = line.trim_prefix("stem").trim_suffix(gain).trim_end().trim_suffix("gain").trim()
-      if entries.any(entry => entry.name == name) { fail :repeated_stem }
-      if entries.size >= max_tracks { fail :too_many_stems }
-      entries.push(Entry { name, envelope: Envelope.new(read_gain(gain)) })
-      is_under_commented_stem = false
+      if @entries.any(entry => entry.name == name) { fail :repeated_stem }
+      if @entries.size >= max_tracks { fail :too_many_stems }
+      @entries.push(Entry { name, gain: read_gain(gain) })
+      @is_under_commented_stem = false
+      @ramps_end = 0
     }
-    ["ramp", range, "to", target] => {
-      add_ramp(edit entries, is_under_commented_stem, read_ramp(number, range, target))
-    }
-    ["play", range] =>
-      add_play(edit entries, is_under_commented_stem, read_play(number, range, none))
-    ["play", range, "at", start] => {
-      add_play(edit entries, is_under_commented_stem, read_play(number, range, start))
-    }
+    ["ramp", range, "to", target] => @add_ramp(read_ramp(number, range, target))
+    ["play", range] => @add_play(read_play(number, range, none))
+    ["play", range, "at", start] => @add_play(read_play(number, range, start))
     else => fail :unknown_line
   }
 }
 
-fn add_ramp(edit entries: List<Entry>, is_under_commented_stem: Bool, ramp: RampLine)
-    fails Mistake {
-  if is_under_commented_stem { fail :ramp_under_commented_stem }
-  edit entry = entries.last() else fail :ramp_without_stem
-  if entry.later_ramps.is_empty() and (ramp.start, ramp.end) is (:sample(start), :sample(end)) {
-    extend(edit entry.envelope, start, end, ramp.target)
+fn Draft.add_ramp(edit self, ramp: RampLine) fails Mistake {
+  if @is_under_commented_stem { fail :ramp_under_commented_stem }
+  edit entry = @entries.last() else fail :ramp_without_stem
+  if @ramps_end is some(previous_end) and (ramp.start, ramp.end) is (:sample(start), :sample(end)) {
+    if start < previous_end { fail :overlapping_ramp }
+    @ramps_end = end
   } else {
-    entry.later_ramps.push(ramp)
+    @ramps_end = none
   }
+
+  entry.ramps.push(ramp)
 }
 
-// Adds a ramp once its samples are known.
-pub fn extend(edit envelope: Envelope, start: Size, end: Size, target: Gain) fails Mistake {
-  if end < start { fail :backward_ramp }
-  if not envelope.add(Ramp { start, end, target }) { fail :overlapping_ramp }
-}
-
-fn add_play(edit entries: List<Entry>, is_under_commented_stem: Bool, play: PlayLine)
-    fails Mistake {
-  if is_under_commented_stem { fail :play_under_commented_stem }
-  edit entry = entries.last() else fail :play_without_stem
+fn Draft.add_play(edit self, play: PlayLine) fails Mistake {
+  if @is_under_commented_stem { fail :play_under_commented_stem }
+  edit entry = @entries.last() else fail :play_without_stem
   entry.plays.push(play)
 }
 
 // An editor may show any of these as the end of a line, so a comment could hide what follows one.
 fn has_odd_break(line: Str) -> Bool {
+  // Most lines are plain ASCII text, which is quicker to tell than decoding each character.
+  if line.bytes.all(byte => byte is '\t' | ' '..='~') { return false }
   line.chars.any(c => c is '\r' | '\u{b}' | '\u{c}' | '\u{85}' | '\u{2028}' | '\u{2029}')
 }
 
@@ -213,8 +208,13 @@ fn read_ramp(line: Int, range: Str, target: Str) -> RampLine fails Mistake {
   start = read_position(first)
 
   // This comes ahead of a bad gain or a missing stem, wherever it can be known.
-  if (start, end) is (:sample(from), :sample(to)) and to < from { fail :backward_ramp }
+  if (start, end) is (:sample(from), :sample(to)) { check_forward(from, to) }
   RampLine { line, start, end, target: read_gain(target) }
+}
+
+// Call this as soon as a ramp's samples are known, which for a time is after the sheet is read.
+pub fn check_forward(start: Size, end: Size) fails Mistake {
+  if end < start { fail :backward_ramp }
 }
 
 fn read_play(line: Int, range: Str, start_word: Str?) -> PlayLine fails Mistake {

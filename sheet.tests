@@ -1,4 +1,15 @@
-import ./helpers { Listing, Sketch, envelope_of, lines_of }
+import ./envelope { Envelope }
+import ./helpers { Listing, Sketch, lines_of }
+
+fn ramp_line(line: Int, start: Size, end: Size, target: Gain) -> RampLine {
+  RampLine { line, start: :sample(start), end: :sample(end), target }
+}
+
+// What a sheet says, whichever lines its ramps are on.
+fn unnumbered(text: Str) -> List<Entry> {
+  parse(text)
+    .map(entry => Entry { ..entry, ramps: entry.ramps.map(ramp => RampLine { ..ramp, line: 0 }) })
+}
 
 test "each ramp goes to the stem above it" {
   text = """
@@ -12,11 +23,11 @@ test "each ramp goes to the stem above it" {
       ramp 0..10 to 2
     """
 
-  music = envelope_of(unity / 2, [(100, 200, unity / 4), (200, 200, 0)])
+  music = [ramp_line(5, 100, 200, unity / 4), ramp_line(6, 200, 200, 0)]
   expect parse(text) == [
-    Entry { name: "voice.stem", envelope: envelope_of(unity, []) },
-    Entry { name: "music.stem", envelope: music },
-    Entry { name: "sting.stem", envelope: envelope_of(0, [(0, 10, 2 * unity)]) },
+    Entry { name: "voice.stem", gain: unity },
+    Entry { name: "music.stem", gain: unity / 2, ramps: music },
+    Entry { name: "sting.stem", gain: 0, ramps: [ramp_line(8, 0, 10, 2 * unity)] },
   ]
 }
 
@@ -35,8 +46,8 @@ test "each play goes to the stem above it, among its ramps" {
   ]
 
   expect parse(text) == [
-    Entry { name: "voice.stem", envelope: envelope_of(unity, [(0, 8, 0)]), plays },
-    Entry { name: "music.stem", envelope: envelope_of(unity, []) },
+    Entry { name: "voice.stem", gain: unity, ramps: [ramp_line(3, 0, 8, 0)], plays },
+    Entry { name: "music.stem", gain: unity },
   ]
 }
 
@@ -134,7 +145,8 @@ test "any other comment makes no difference" {
     "# ramp 0..9 to 1",
   )
 
-  expect parse("stem a gain 1\n{comment}\nramp 1..2 to 0") == parse("stem a gain 1\nramp 1..2 to 0")
+  expect parse("stem a gain 1\n{comment}\nramp 1..2 to 0")
+    == parse("stem a gain 1\n\nramp 1..2 to 0")
 }
 
 test "a sheet has as many stems as a sum has room for" {
@@ -151,18 +163,24 @@ fn listings_of(sketches: [Sketch]) -> List<Listing> {
   })
 }
 
+// What `unnumbered` should make of a stem.
+fn entry_of(name: Str, envelope: Envelope) -> Entry {
+  ramps = envelope.ramps.map(ramp => ramp_line(0, ramp.start, ramp.end, ramp.target))
+  Entry { name, gain: envelope.initial, ramps }
+}
+
 fn entries_of(listings: [Listing]) -> List<Entry> {
-  listings.map(listing => Entry { name: listing.name, envelope: listing.whole.envelope })
+  listings.map(listing => entry_of(listing.name, listing.whole.envelope))
 }
 
 test "a sheet reads back as it was written, in any layout" (sketches: List<Sketch>) {
   listings = listings_of(sketches)
   for gap in ["\n", "\r\n", " \n\n\t", "\n  # stem take is too loud\n"] {
-    expect parse(lines_of(listings).join(gap)) == entries_of(listings)
+    expect unnumbered(lines_of(listings).join(gap)) == entries_of(listings)
   }
 
   blocks = listings.map(listing => lines_of([listing]).join("\n"))
-  expect parse(blocks.join("\n  # stem take gain 1\n")) == entries_of(listings)
+  expect unnumbered(blocks.join("\n  # stem take gain 1\n")) == entries_of(listings)
 }
 
 test "any earlier stem's name is refused a second time" (sketches: List<Sketch>) {
@@ -185,7 +203,8 @@ test "commenting out a stem's line changes no other stem" (sketches: List<Sketch
       var lines = lines_of(listings)
       lines[above.size] = "{mark}{lines[above.size]}"
       if listing.whole.envelope.ramps.is_empty() {
-        expect parse(lines.join("\n")) == entries_of(listings.filter(other => other != listing))
+        expect unnumbered(lines.join("\n"))
+          == entries_of(listings.filter(other => other != listing))
       } else {
         expect parse(lines.join("\n")) fails found
           and found == BadLine { line: above.size + 2, mistake: :ramp_under_commented_stem }
@@ -222,14 +241,14 @@ test "whichever lines are commented out, a ramp goes to its own stem or is refus
       }
     }
 
-    if has_stem { kept.push(Entry { name: listing.name, envelope }) }
+    if has_stem { kept.push(entry_of(listing.name, envelope)) }
   }
 
   if stray_lines.first() is some(line) {
     expect parse(lines.join("\n")) fails found
       and found == BadLine { line, mistake: :ramp_under_commented_stem }
   } else {
-    expect parse(lines.join("\n")) == kept
+    expect unnumbered(lines.join("\n")) == kept
   }
 }
 
@@ -284,7 +303,7 @@ test "however its lines end, a sheet is read as an editor shows it, or is refuse
     for note in ["#", "# a note", "  ## très fort "] {
       above = lines[..noted].map(line => "{line}{ending.mark}").join("")
       text = "{above}{note}{note_ending.mark}{lines[noted..].join(ending.mark)}"
-      found = parse(text) catch _ {
+      found = unnumbered(text) catch _ {
         expect ending is not :lf | :cr_lf or note_ending is not :lf | :cr_lf
         continue
       }
