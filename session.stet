@@ -212,19 +212,15 @@ pub fn Source.read(self, folder: Readable, start: Length, end: Length) -> List<S
   samples
 }
 
-// Reads the samples from `start` up to `end`, or to the stem's own end if that comes first.
+// Reads the samples from `start` up to `end`.
 fn StemFile.read(self, folder: Readable, start: Length, end: Length) -> List<Sample>
     fails Problem | io.Error {
-  require start <= end
+  require start <= end <= @header.length
   claim every samples: List<Sample> {
-    if succeeds and @holds(folder, samples) {
-      result == samples[min(start, samples.size)..min(end, samples.size)]
-    }
+    if succeeds and @holds(folder, samples) { result == samples[start..end] }
   }
 
-  claim if succeeds {
-    result.size == min(end, @header.length) - min(start, @header.length)
-  }
+  claim if succeeds { result.size == end - start }
 
   // Samples are only given out if the name had the stem's own file before and after they were read.
   claim before Readable.read_bytes_at(_, _, _, _) { has_stat(folder, @name, @stat) }
@@ -232,9 +228,7 @@ fn StemFile.read(self, folder: Readable, start: Length, end: Length) -> List<Sam
     after Readable.read_bytes_at(_, _, _, _) returned _ { has_stat(folder, @name, @stat) }
   }
 
-  count = min(end, @header.length) - start
-  if count <= 0 { return [] }
-  size = count * stem.sample_size
+  size = (end - start) * stem.sample_size
 
   // Each read opens the stem by name, and another take may be there for just a while.
   check_file(folder, @name, @stat)

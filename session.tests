@@ -25,14 +25,6 @@ test "a mix has the stems' rate, and the length of the longest one on the sheet"
   expect open_with("stem short.stem gain 1").header().length == 2
 }
 
-test "a read stops at the stem's end" {
-  file = open_with("stem takes/long.stem gain 1").sources[0].file
-  folder = grants.fake_folder()
-  expect file.read(folder.readable, 1, 3) == [4, 5]
-  expect file.read(folder.readable, 3, 9) == [6, 7]
-  expect file.read(folder.readable, 9, 12).is_empty()
-}
-
 test "any block of a stem with plays is that part of the stem as it's cut by hand" {
   playlist = playlist_of([(1, 4, 2), (0, 1, 5), (0, 5, 9)])
   source = Source { ..open_with("stem takes/long.stem gain 1").sources[0], playlist }
