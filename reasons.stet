@@ -3,8 +3,8 @@ import grants { Readable }
 import io
 import ./arrange
 import ./problem { Problem }
-import ./session { StemFile }
 import ./sheet
+import ./source { StemFile }
 import ./stem
 
 // Whether the sheet or a stem that's on it really has this problem.

@@ -1,8 +1,7 @@
 import grants
 import system { Disk, FakeDisk, Fs }
 import unix { FileControl, FileInfo }
-import ./helpers { playlist_of, stem_file }
-import ./plain
+import ./helpers { stem_file }
 import ./stem { SampleRate }
 
 with Fs, Disk, FileInfo, FileControl = FakeDisk.new()
@@ -23,27 +22,6 @@ test "a mix has the stems' rate, and the length of the longest one on the sheet"
   both = open_with("stem short.stem gain 1\nstem takes/long.stem gain 0")
   expect both.header() == Header { sample_rate: 48_000, length: 5 }
   expect open_with("stem short.stem gain 1").header().length == 2
-}
-
-test "any block of a stem with plays is that part of the stem as it's cut by hand" {
-  playlist = playlist_of([(1, 4, 2), (0, 1, 5), (0, 5, 9)])
-  source = Source { ..open_with("stem takes/long.stem gain 1").sources[0], playlist }
-  by_hand = plain.cut([3, 4, 5, 6, 7], playlist) + [0, 0]
-  for start in 0..=by_hand.size {
-    for end in start..=by_hand.size {
-      var block = source.read(grants.fake_folder().readable, start, end)
-      block.grow_to(end - start, 0)
-      expect block == by_hand[start..end]
-    }
-  }
-}
-
-test "a gap takes no reads and no memory, however long it is" {
-  playlist = playlist_of([(0, 2, 0), (0, 2, 1 << 50)])
-  source = Source { ..open_with("stem short.stem gain 1").sources[0], playlist }
-  reads = Disk.read_at_yielding.calls.size
-  expect source.read(grants.fake_folder().readable, 2, 1 << 50).is_empty()
-  expect Disk.read_at_yielding.calls.size == reads
 }
 
 test "a refusal says what to mend" {
