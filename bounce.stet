@@ -76,7 +76,7 @@ pub fn write_mix(
     decreases header.length - start
 
     end = min(start + block_size, header.length)
-    if start / check_interval != end / check_interval { session.check_canceled(folder) }
+    if start / check_interval != end / check_interval { check_canceled(session, folder) }
     bus = sum_block(session, folder, start, end)
     block = bus.finish(edit levels)
     prove every tracks: List<Track> {
@@ -95,6 +95,15 @@ pub fn write_mix(
 
   if format.is_padded(header.length) { write_piece(edit bytes, [0], write) }
   Bounced { bytes, levels }
+}
+
+// Lets other tasks run, and fails if this one has been canceled. That takes a wait, and a read is
+// one that needs no more than the caller has granted. This one asks for no bytes, and any other
+// failure is ignored, since a session may be moved and linked back while nothing is read from it.
+fn check_canceled(session: Session, folder: Readable) fails io.Error {
+  _ = folder.read_text(session.sheet_name, max_bytes: 0) catch error {
+    if error.reason is :canceled { fail error }
+  }
 }
 
 // Every write has to go through here, or the claims won't know of it.

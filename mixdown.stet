@@ -8,6 +8,7 @@ must only panic explicitly
 import grants { Readable, Writable }
 import io
 import ./bounce
+import ./changes
 import ./fixed
 import ./format { Format, format_for }
 import ./overwrite { Landing }
@@ -151,7 +152,7 @@ pub fn render(
     // The save only goes through if this succeeds. By then the sheet and the stems are still the
     // files that the output was compared with, and are still under their own names.
     claim if succeeds {
-      after bounce.write_mix(_, _, _, _, _) returned _ { session.is_unchanged(stems) }
+      after bounce.write_mix(_, _, _, _, _) returned _ { changes.is_unchanged(session, stems) }
     }
 
     // Nor does the output's name lead to one of them, as it may once a folder is moved or linked.
@@ -188,16 +189,17 @@ pub fn render(
 fn check_last(session: Session, landing: Landing, stems: Readable, outputs: Readable)
     fails Problem | io.Error {
   claim if succeeds {
-    session.is_unchanged(stems) and overwrite.is_no_input(session, outputs, landing.name)
+    changes.is_unchanged(session, stems) and overwrite.is_no_input(session, outputs, landing.name)
   }
 
   claim if fails Problem(problem) {
-    session.is_change(problem, stems) or landing.is_clash(problem, session, stems, outputs)
+    reasons.is_session_change(problem, session, stems)
+      or landing.is_clash(problem, session, stems, outputs)
   }
 
   claim if fails io.Error(error) { reasons.is_read_error(error) }
 
-  session.check_unchanged(stems)
+  changes.check_session(session, stems)
   landing.check(session, stems, outputs)
 }
 
@@ -230,7 +232,9 @@ spec fn is_true(refusal: Problem, stems: Readable, output: Output, sheet_name: S
     :too_long_for_wav(_) | :too_fast_for_wav(_) => any Session.open(_, _) returned opened {
       format.is_overflow(refusal, opened.header())
     }
-    :changed(_) => any Session.open(_, _) returned opened { opened.is_change(refusal, stems) }
+    :changed(_) => any Session.open(_, _) returned opened {
+      reasons.is_session_change(refusal, opened, stems)
+    }
     else => reasons.is_in_folder(refusal, stems, sheet_name)
   }
 }

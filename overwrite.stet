@@ -8,8 +8,8 @@ import grants { Readable }
 import io
 import unicode
 import ./problem { Problem }
-import ./reasons
-import ./session { Session, has_stat }
+import ./reasons { has_stat }
+import ./session { Session }
 
 // Where the save will end. Each `folder` is from before it began, and is none if it can't be seen.
 pub type Landing { pub readonly name: Text, folder: io.Stat?, namesakes: List<Namesake> }
@@ -23,7 +23,7 @@ pub fn Landing.new(session: Session, stems: Readable, outputs: Readable, name: S
   claim if succeeds { result.name == name and result.is_from(session, outputs) }
   claim if fails error { reasons.is_read_error(error) }
 
-  namesakes = session.input_names()
+  namesakes = input_names(session)
     .filter(input => are_namesakes(input, name))
     .map(input => Namesake { name: input, folder: folder_of(stems, input) })
   Landing { name, folder: folder_of(outputs, name), namesakes }
@@ -36,7 +36,7 @@ pub fn Landing.check(self, session: Session, stems: Readable, outputs: Readable)
   claim if fails Problem(problem) { @is_clash(problem, session, stems, outputs) }
   claim if fails io.Error(error) { reasons.is_read_error(error) }
 
-  if outputs.stat(@name) is some(existing) and session.has_file(existing) {
+  if outputs.stat(@name) is some(existing) and is_in_session(session, existing) {
     fail Problem.output_is_input(@name)
   }
 
@@ -55,6 +55,18 @@ pub fn Landing.check(self, session: Session, stems: Readable, outputs: Readable)
       fail Problem.output_may_be_input(@name)
     }
   }
+}
+
+fn input_names(session: Session) -> List<Text> {
+  [session.sheet_name] + session.sources.map(source => source.file.name)
+}
+
+// Whether a file is the sheet or one of its stems, under any name.
+fn is_in_session(session: Session, stat: io.Stat) -> Bool {
+  claim result == is_input(session, stat)
+
+  session.sheet_stat.is_same_file(stat)
+    or session.sources.any(source => source.file.stat.is_same_file(stat))
 }
 
 // The folder that a file is in, or none if it can't be seen. A grant always shows its own folder,
@@ -88,8 +100,14 @@ pub spec fn is_no_input(session: Session, outputs: Readable, name: Str) -> Bool 
   any Readable.stat(asked, path) returned found {
     identical(asked, outputs)
       and path == name
-      and not (found is some(existing) and session.is_input(existing))
+      and not (found is some(existing) and is_input(session, existing))
   }
+}
+
+pub spec fn is_input(session: Session, stat: io.Stat) -> Bool {
+  ([session.sheet_stat] + session.sources.map(source => source.file.stat)).any(
+    input => input.device == stat.device and input.inode == stat.inode
+  )
 }
 
 // Whether what a refusal says of the output is so.
@@ -110,7 +128,7 @@ pub spec fn Landing.is_clash(
 // Whether the grants have shown an input under the output's name, or one with the same file name in
 // the save's folder.
 spec fn Landing.has_input(self, session: Session, stems: Readable, outputs: Readable) -> Bool {
-  (any found: io.Stat { has_stat(outputs, @name, found) and session.is_input(found) })
+  (any found: io.Stat { has_stat(outputs, @name, found) and is_input(session, found) })
     or any input in @namesakes {
       file_name(input.name) == file_name(@name) and any found: io.Stat {
         has_stat(stems, folder_name(input.name), found) and is_same(found, @folder)
@@ -122,7 +140,7 @@ spec fn Landing.has_input(self, session: Session, stems: Readable, outputs: Read
 spec fn Landing.is_from(self, session: Session, outputs: Readable) -> Bool {
   (if @folder is some(found) { has_stat(outputs, folder_name(@name), found) })
     and every input in @namesakes {
-      session.input_names().has(input.name) and is_named_like(input.name, @name)
+      input_names(session).has(input.name) and is_named_like(input.name, @name)
     }
 }
 

@@ -3,6 +3,7 @@ import grants { Readable }
 import io
 import ./arrange
 import ./problem { Problem }
+import ./session { Session }
 import ./sheet
 import ./source { StemFile }
 import ./stem
@@ -88,6 +89,14 @@ spec fn is_irregular(folder: Readable, name: Str) -> Bool {
   }
 }
 
+// Whether the problem is that the sheet or a stem has changed, and it really has.
+pub spec fn is_session_change(problem: Problem, session: Session, folder: Readable) -> Bool {
+  (problem is :changed(name)
+      and name == session.sheet_name
+      and has_new_stat(folder, name, session.sheet_stat))
+    or any source in session.sources { is_change(problem, source.file, folder) }
+}
+
 // Whether the problem is that this stem has changed, and it really has.
 pub spec fn is_change(problem: Problem, file: StemFile, folder: Readable) -> Bool {
   problem is :changed(name)
@@ -117,4 +126,11 @@ pub spec fn is_read_error(error: io.Error) -> Bool {
     or (any Readable.read_bytes_at(_, _, _, _) failed found { found == error })
     or (error.reason is :missing
       and any Readable.stat(_, name) returned found { name == error.path and found is none })
+}
+
+// Whether the folder has given these details for the file.
+pub spec fn has_stat(folder: Readable, name: Str, stat: io.Stat?) -> Bool {
+  any Readable.stat(asked, path) returned found {
+    identical(asked, folder) and path == name and found == stat
+  }
 }

@@ -1,15 +1,18 @@
-// A mix sheet and the stems that it names, in a folder that the caller has granted.
+// Opens a mix sheet and the stems that it names, in a folder that the caller has granted.
 import grants { Readable }
 import io
 import ./problem { BadStem, DifferentRate, Problem }
-import ./reasons
+import ./reasons { has_stat }
 import ./sheet
 import ./source { Source, StemFile }
 import ./stem { Header }
 import ./track { Track, max_tracks }
 
-pub type Session { sheet_name: Text, sheet_stat: io.Stat, pub readonly sources: List<Source> }
-  where 1 <= sources.size <= max_tracks
+pub type Session {
+  pub readonly sheet_name: Text,
+  pub readonly sheet_stat: io.Stat,
+  pub readonly sources: List<Source>,
+} where 1 <= sources.size <= max_tracks
   // Stems at different rates are never mixed.
   claim every source in @sources {
     source.file.header.sample_rate == @sources[0].file.header.sample_rate
@@ -130,69 +133,7 @@ pub fn Session.header(self) -> Header {
   Header { sample_rate: longest.file.header.sample_rate, length: longest.playlist.length() }
 }
 
-pub fn Session.input_names(self) -> List<Text> {
-  [@sheet_name] + @sources.map(source => source.file.name)
-}
-
-// Whether a file is the sheet or one of its stems, under any name.
-pub fn Session.has_file(self, stat: io.Stat) -> Bool {
-  claim result == @is_input(stat)
-
-  @sheet_stat.is_same_file(stat) or @sources.any(source => source.file.stat.is_same_file(stat))
-}
-
-// Lets other tasks run, and fails if this one has been canceled. That takes a wait, and a read is
-// one that needs no more than the caller has granted. This one asks for no bytes, and any other
-// failure is ignored, since a session may be moved and linked back while nothing is read from it.
-pub fn Session.check_canceled(self, folder: Readable) fails io.Error {
-  _ = folder.read_text(@sheet_name, max_bytes: 0) catch error {
-    if error.reason is :canceled { fail error }
-  }
-}
-
-// A sheet that was still being written would be missing its end, and any input that has been saved
-// again or moved might be under the output's name by now.
-pub fn Session.check_unchanged(self, folder: Readable) fails Problem | io.Error {
-  claim if succeeds { @is_unchanged(folder) }
-  claim if fails Problem(problem) { @is_change(problem, folder) }
-  claim if fails io.Error(error) { reasons.is_read_error(error) }
-
-  check_file(folder, @sheet_name, @sheet_stat)
-  for source in @sources { check_file(folder, source.file.name, source.file.stat) }
-}
-
-pub fn check_file(folder: Readable, name: Str, first: io.Stat) fails Problem | io.Error {
-  if folder.stat(name) != first { fail Problem.changed(name) }
-}
-
 // The claims above are written in these terms.
-
-// Whether the folder has given these details for the file.
-pub spec fn has_stat(folder: Readable, name: Str, stat: io.Stat?) -> Bool {
-  any Readable.stat(asked, path) returned found {
-    identical(asked, folder) and path == name and found == stat
-  }
-}
-
-// Whether the folder has shown that each name that the mix was read from has the file that it had.
-pub spec fn Session.is_unchanged(self, folder: Readable) -> Bool {
-  has_stat(folder, @sheet_name, @sheet_stat)
-    and every source in @sources { has_stat(folder, source.file.name, source.file.stat) }
-}
-
-// Whether the problem is that the sheet or a stem has changed, and it really has.
-pub spec fn Session.is_change(self, problem: Problem, folder: Readable) -> Bool {
-  (problem is :changed(name)
-      and name == @sheet_name
-      and reasons.has_new_stat(folder, name, @sheet_stat))
-    or any source in @sources { reasons.is_change(problem, source.file, folder) }
-}
-
-pub spec fn Session.is_input(self, stat: io.Stat) -> Bool {
-  ([@sheet_stat] + @sources.map(source => source.file.stat)).any(
-    input => input.device == stat.device and input.inode == stat.inode
-  )
-}
 
 spec fn are_listed(sources: [Source], entries: [sheet.Entry]) -> Bool {
   sources.size == entries.size and every i, entry in entries {

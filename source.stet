@@ -2,12 +2,12 @@
 import grants { Readable }
 import io
 import ./arrange
+import ./changes { check_file }
 import ./envelope { Envelope }
 import ./fixed { Sample }
 import ./playlist { Playlist }
 import ./problem { Problem }
-import ./reasons
-import ./session { check_file, has_stat }
+import ./reasons { has_stat }
 import ./sheet { BadLine, Entry }
 import ./stem { Header, Length }
 

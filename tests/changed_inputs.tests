@@ -4,6 +4,7 @@ import io
 import system { Disk, FakeDisk, Fs }
 import tasks
 import unix { FileControl, FileInfo }
+import ../changes { check_session }
 import ../fixed { Sample, unity }
 import ../helpers { steady, stem_file }
 import ../mixdown { Problem }
@@ -21,10 +22,10 @@ test "a stem that changes after it was opened is noticed" {
   write_session("stem sting.stem gain 1")
   session = open_session()
   folder = grants.fake_folder()
-  expect session.check_unchanged(folder.readable) succeeds
+  expect check_session(session, folder.readable) succeeds
   Fs.write_file("sting.stem", stem_file([9]))
   expect session.sources[0].read(folder.readable, 0, 2) fails Problem.changed("sting.stem")
-  expect session.check_unchanged(folder.readable) fails Problem.changed("sting.stem")
+  expect check_session(session, folder.readable) fails Problem.changed("sting.stem")
 }
 
 type Alteration = resized | retimed | replaced | removed
@@ -51,7 +52,7 @@ test "any kind of change to the sheet or any stem on it is noticed" {
   session = open_session()
   changed = each("mix.sheet", "0.stem", "1.stem", "2.stem")
   alter(each(Alteration.all), changed)
-  expect session.check_unchanged(grants.fake_folder().readable) fails Problem.changed(name)
+  expect check_session(session, grants.fake_folder().readable) fails Problem.changed(name)
     and name == changed
 }
 
