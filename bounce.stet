@@ -42,7 +42,7 @@ pub fn write_mix(
   }
 
   claim if fails Problem(problem) {
-    any source in session.sources { reasons.is_change(problem, source.file, folder) }
+    any source in session.sources { reasons.is_real_stem_change(problem, source.file, folder) }
   }
 
   claim if fails io.Error(error) {
@@ -125,7 +125,7 @@ fn sum_block(session: Session, folder: Readable, start: Length, end: Length) -> 
   }
 
   claim if fails Problem(problem) {
-    any source in session.sources { reasons.is_change(problem, source.file, folder) }
+    any source in session.sources { reasons.is_real_stem_change(problem, source.file, folder) }
   }
 
   claim if fails io.Error(error) { reasons.is_read_error(error) }

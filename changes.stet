@@ -9,7 +9,7 @@ import ./session { Session }
 // again or moved might be under the output's name by now.
 pub fn check_session(session: Session, folder: Readable) fails Problem | io.Error {
   claim if succeeds { is_unchanged(session, folder) }
-  claim if fails Problem(problem) { reasons.is_session_change(problem, session, folder) }
+  claim if fails Problem(problem) { reasons.is_real_change(problem, session, folder) }
   claim if fails io.Error(error) { reasons.is_read_error(error) }
 
   check_file(folder, session.sheet_name, session.sheet_stat)

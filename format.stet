@@ -1,6 +1,7 @@
 // The formats that a mix is saved in. They have the same samples, and differ in what's around them.
 import ./fixed { Sample }
 import ./problem { Problem }
+import ./reasons
 import ./stem { Header, Length }
 import ./wav
 
@@ -17,7 +18,7 @@ pub fn Format.can_hold(self, header: Header) -> Bool { self is :raw or wav.can_h
 // A WAV whose numbers had wrapped around would play too short, or at the wrong pitch.
 pub fn Format.check(self, header: Header) fails Problem {
   claim succeeds == @can_hold(header)
-  claim if fails problem { @is_overflow(problem, header) }
+  claim if fails problem { reasons.is_real_overflow(problem, self, header) }
 
   if @can_hold(header) { return }
   if header.sample_rate > wav.max_sample_rate { fail Problem.too_fast_for_wav(header.sample_rate) }
@@ -78,15 +79,5 @@ pub spec fn Format.size_of(self, length: Int) -> Int {
   match self {
     :raw => 16 + 3 * length
     :wav => wav.size_of(length)
-  }
-}
-
-// Whether the problem is that a number of this mix's is too large for its four bytes in a WAV's
-// header, and it really is.
-pub spec fn Format.is_overflow(self, problem: Problem, header: Header) -> Bool {
-  self is :wav and match problem {
-    :too_long_for_wav(length) => length == header.length and wav.size_of(length) - 8 >= 1 << 32
-    :too_fast_for_wav(rate) => rate == header.sample_rate and 3 * rate >= 1 << 32
-    else => false
   }
 }

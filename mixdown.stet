@@ -91,7 +91,7 @@ pub fn render(
   claim before Writable.save_with(folder, name, _) {
     identical(folder, output.folder)
       and name == output.name
-      and any Session.open(_, _) returned opened { fits(opened, due, output.max_bytes) }
+      and any Session.open(_, _) returned opened { reasons.fits(opened, due, output.max_bytes) }
   }
 
   claim if succeeds { Writable.save_with returned _ }
@@ -116,7 +116,12 @@ pub fn render(
   }
 
   // A mix is refused only for a reason that's true.
-  claim if fails Problem(refusal) { is_true(refusal, stems, output, sheet_name) }
+  claim if fails Problem(refusal) {
+    reasons.is_justified(
+      refusal, stems, sheet_name, output.folder.readable, output.name, output.max_bytes,
+    )
+  }
+
   claim if fails io.Error(error) { reasons.is_read_error(error) or Writable.save_with failed _ }
 
   // The inputs are checked for changes, and compared with the output again, after the last read and
@@ -193,48 +198,12 @@ fn check_last(session: Session, landing: Landing, stems: Readable, outputs: Read
   }
 
   claim if fails Problem(problem) {
-    reasons.is_session_change(problem, session, stems)
-      or landing.is_clash(problem, session, stems, outputs)
+    reasons.is_real_change(problem, session, stems)
+      or reasons.is_real_clash(problem, landing, session, stems, outputs)
   }
 
   claim if fails io.Error(error) { reasons.is_read_error(error) }
 
   changes.check_session(session, stems)
   landing.check(session, stems, outputs)
-}
-
-// Whether a file that reaches the end of any play is within the cap. A whole stem is one play.
-spec fn fits(opened: Session, format: Format, max_bytes: Int) -> Bool {
-  format.size_of(0) <= max_bytes and every source in opened.sources {
-    every play in source.playlist.plays {
-      format.size_of(play.start + play.to - play.from) <= max_bytes
-    }
-  }
-}
-
-// Whether what a refusal says is so, going by what the folders have answered.
-spec fn is_true(refusal: Problem, stems: Readable, output: Output, sheet_name: Str) -> Bool {
-  format = format_for(output.name)
-  match refusal {
-    :over_cap(over) => any Session.open(_, _) returned opened {
-      not fits(opened, format, output.max_bytes)
-        and over.needed_bytes == format.size_of(opened.header().length)
-        and over.max_bytes == output.max_bytes
-    }
-    :output_is_input(_) | :output_may_be_input(_) => any Session.open(_, _) returned opened {
-      any Landing.new(given, _, outputs, name) returned landing {
-        identical(given, opened)
-          and identical(outputs, output.folder.readable)
-          and name == output.name
-          and landing.is_clash(refusal, opened, stems, outputs)
-      }
-    }
-    :too_long_for_wav(_) | :too_fast_for_wav(_) => any Session.open(_, _) returned opened {
-      format.is_overflow(refusal, opened.header())
-    }
-    :changed(_) => any Session.open(_, _) returned opened {
-      reasons.is_session_change(refusal, opened, stems)
-    }
-    else => reasons.is_in_folder(refusal, stems, sheet_name)
-  }
 }

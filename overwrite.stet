@@ -12,10 +12,14 @@ import ./reasons { has_stat }
 import ./session { Session }
 
 // Where the save will end. Each `folder` is from before it began, and is none if it can't be seen.
-pub type Landing { pub readonly name: Text, folder: io.Stat?, namesakes: List<Namesake> }
+pub type Landing {
+  pub readonly name: Text,
+  pub readonly folder: io.Stat?,
+  pub readonly namesakes: List<Namesake>,
+}
 
 // An input that has the output's file name, or would on a disk that ignores case.
-data Namesake { name: Text, folder: io.Stat? }
+pub data Namesake { name: Text, folder: io.Stat? }
 
 // Call this just before the save of the file `name` in `outputs`.
 pub fn Landing.new(session: Session, stems: Readable, outputs: Readable, name: Str) -> Landing
@@ -33,7 +37,10 @@ pub fn Landing.new(session: Session, stems: Readable, outputs: Readable, name: S
 pub fn Landing.check(self, session: Session, stems: Readable, outputs: Readable)
     fails Problem | io.Error {
   claim if succeeds { is_no_input(session, outputs, @name) }
-  claim if fails Problem(problem) { @is_clash(problem, session, stems, outputs) }
+  claim if fails Problem(problem) {
+    reasons.is_real_clash(problem, self, session, stems, outputs)
+  }
+
   claim if fails io.Error(error) { reasons.is_read_error(error) }
 
   if outputs.stat(@name) is some(existing) and is_in_session(session, existing) {
@@ -83,11 +90,11 @@ fn is_same(a: io.Stat?, b: io.Stat?) -> Bool {
   (a, b) is (some(first), some(second)) and first.is_same_file(second)
 }
 
-fn folder_name(name: Str) -> Str {
+pub fn folder_name(name: Str) -> Str {
   if name.cut_last('/') is (above, some(_)) { above } else { "." }
 }
 
-fn file_name(name: Str) -> Str { name.cut_last('/').1 else name }
+pub fn file_name(name: Str) -> Str { name.cut_last('/').1 else name }
 
 fn are_namesakes(a: Str, b: Str) -> Bool {
   unicode.name_key(file_name(a)) == unicode.name_key(file_name(b))
@@ -97,10 +104,8 @@ fn are_namesakes(a: Str, b: Str) -> Bool {
 
 // Whether the output's grant has shown that neither the sheet nor a stem is under its name.
 pub spec fn is_no_input(session: Session, outputs: Readable, name: Str) -> Bool {
-  any Readable.stat(asked, path) returned found {
-    identical(asked, outputs)
-      and path == name
-      and not (found is some(existing) and is_input(session, existing))
+  any found: io.Stat? {
+    has_stat(outputs, name, found) and not (found is some(existing) and is_input(session, existing))
   }
 }
 
@@ -108,32 +113,6 @@ pub spec fn is_input(session: Session, stat: io.Stat) -> Bool {
   ([session.sheet_stat] + session.sources.map(source => source.file.stat)).any(
     input => input.device == stat.device and input.inode == stat.inode
   )
-}
-
-// Whether what a refusal says of the output is so.
-pub spec fn Landing.is_clash(
-  self,
-  problem: Problem,
-  session: Session,
-  stems: Readable,
-  outputs: Readable,
-) -> Bool {
-  match problem {
-    :output_is_input(name) => name == @name and @has_input(session, stems, outputs)
-    :output_may_be_input(name) => name == @name and not @namesakes.is_empty()
-    else => false
-  }
-}
-
-// Whether the grants have shown an input under the output's name, or one with the same file name in
-// the save's folder.
-spec fn Landing.has_input(self, session: Session, stems: Readable, outputs: Readable) -> Bool {
-  (any found: io.Stat { has_stat(outputs, @name, found) and is_input(session, found) })
-    or any input in @namesakes {
-      file_name(input.name) == file_name(@name) and any found: io.Stat {
-        has_stat(stems, folder_name(input.name), found) and is_same(found, @folder)
-      }
-    }
 }
 
 // Whether the output's grant has shown this folder, and these are the session's own namesakes.

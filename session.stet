@@ -41,7 +41,7 @@ pub fn Session.open(folder: Readable, sheet_name: Str) -> Session fails Problem 
     every source in result.sources { source.file.is_from(folder) }
   }
 
-  claim if fails Problem(problem) { reasons.is_in_folder(problem, folder, sheet_name) }
+  claim if fails Problem(problem) { reasons.is_real_opening_problem(problem, folder, sheet_name) }
   claim if fails io.Error(error) { reasons.is_read_error(error) }
 
   (sheet_stat, text) = read_sheet(folder, sheet_name)
@@ -90,7 +90,7 @@ fn open_stems(folder: Readable, entries: [sheet.Entry]) -> List<StemFile> fails 
   }
 
   claim if fails Problem(problem) {
-    any entry in entries { reasons.is_in_file(problem, folder, entry.name) }
+    any entry in entries { reasons.is_real_stem_problem(problem, folder, entry.name) }
   }
 
   claim if fails io.Error(error) { reasons.is_read_error(error) }
@@ -100,7 +100,7 @@ fn open_stems(folder: Readable, entries: [sheet.Entry]) -> List<StemFile> fails 
 
 fn open_stem(folder: Readable, name: Str) -> StemFile fails Problem | io.Error {
   claim if succeeds { result.name == name and result.is_from(folder) }
-  claim if fails Problem(problem) { reasons.is_in_file(problem, folder, name) }
+  claim if fails Problem(problem) { reasons.is_real_stem_problem(problem, folder, name) }
   claim if fails io.Error(error) { reasons.is_read_error(error) }
 
   // Details from after the read could be those of a newer file than the header's.

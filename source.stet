@@ -42,7 +42,7 @@ pub fn Source.read(self, folder: Readable, start: Length, end: Length) -> List<S
     }
   }
 
-  claim if fails Problem(problem) { reasons.is_change(problem, @file, folder) }
+  claim if fails Problem(problem) { reasons.is_real_stem_change(problem, @file, folder) }
   claim if fails io.Error(error) { reasons.is_read_error(error) }
 
   // However many plays a block has, the stem is checked before and after they're read.
