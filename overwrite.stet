@@ -11,15 +11,17 @@ import ./problem { Problem }
 import ./reasons { has_stat }
 import ./session { Session }
 
-// Where the save will end. Each `folder` is from before it began, and is none if it can't be seen.
+// Where the save will end. Here and below, a folder is none if its grant doesn't show it.
 pub type Landing {
   pub readonly name: Text,
-  pub readonly folder: io.Stat?,
+  // The folder that the name led to just before the save, which the save then holds open.
+  pub readonly save_folder: io.Stat?,
   pub readonly namesakes: List<Namesake>,
 }
 
-// An input that has the output's file name, or would on a disk that ignores case.
-pub data Namesake { name: Text, folder: io.Stat? }
+// An input that has the output's file name, or would on a disk that ignores case. `first_folder` is
+// where it was just before the save.
+pub data Namesake { name: Text, first_folder: io.Stat? }
 
 // Call this just before the save of the file `name` in `outputs`.
 pub fn Landing.new(session: Session, stems: Readable, outputs: Readable, name: Str) -> Landing
@@ -29,11 +31,12 @@ pub fn Landing.new(session: Session, stems: Readable, outputs: Readable, name: S
 
   namesakes = input_names(session)
     .filter(input => are_namesakes(input, name))
-    .map(input => Namesake { name: input, folder: folder_of(stems, input) })
-  Landing { name, folder: folder_of(outputs, name), namesakes }
+    .map(input => Namesake { name: input, first_folder: folder_of(stems, input) })
+  Landing { name, save_folder: folder_of(outputs, name), namesakes }
 }
 
-// Fails unless the save is seen to be clear of each input that's still under its own name.
+// Fails unless the save is seen to be clear of each input that's still under its own name. Call it
+// before the save begins and again before it ends, since the second call relies on the first.
 pub fn Landing.check(self, session: Session, stems: Readable, outputs: Readable)
     fails Problem | io.Error {
   claim if succeeds { is_no_input(session, outputs, @name) }
@@ -48,20 +51,52 @@ pub fn Landing.check(self, session: Session, stems: Readable, outputs: Readable)
   }
 
   // That settles it, as long as the name still leads to the save's folder.
-  if is_same(folder_of(outputs, @name), @folder) { return }
+  if compare(folder_of(outputs, @name), @save_folder) is :same { return }
   for input in @namesakes {
-    folder = folder_of(stems, input.name)
-    is_in_save_folder = is_same(folder, @folder)
-    if is_in_save_folder and file_name(input.name) == file_name(@name) {
-      fail Problem.output_is_input(@name)
-    }
+    folder_now = folder_of(stems, input.name)
+    verdict = judge(
+      with_save_folder: compare(folder_now, @save_folder),
+      has_exact_name: file_name(input.name) == file_name(@name),
+      with_first_folder: compare(folder_now, input.first_folder),
+    )
 
-    // The input was clear of the save when that began, and still is if its folder is the same one.
-    is_elsewhere = folder is not none and @folder is not none and not is_in_save_folder
-    if not is_elsewhere and not is_same(folder, input.folder) {
-      fail Problem.output_may_be_input(@name)
+    match verdict {
+      :clear => {}
+      :would_be_replaced => fail Problem.output_is_input(@name)
+      :in_doubt => fail Problem.output_may_be_input(@name)
     }
   }
+}
+
+type Verdict = clear | would_be_replaced | in_doubt
+
+// What the save would do to a namesake, going by how the folder that it's in now compares with the
+// save's, and with the one that it was first in.
+table judge(
+  with_save_folder: Comparison,
+  has_exact_name: Bool,
+  with_first_folder: Comparison,
+) -> Verdict {
+  // The save changes no folder but its own.
+  :different | _     | _                     => :clear
+  // It's just where the save will put the mix.
+  :same      | true  | _                     => :would_be_replaced
+  // It was already beside the output when the name led to no input, so this disk minds case.
+  :same      | false | :same                 => :clear
+  // It may have come since, and this disk may ignore case.
+  :same      | false | :different or :unseen => :in_doubt
+  // It's still where it was when the name led to the save's folder, and to no input there.
+  :unseen    | _     | :same                 => :clear
+  // It may have been moved, and so may be in the save's folder by now.
+  :unseen    | _     | :different or :unseen => :in_doubt
+}
+
+// Two folders are `:unseen` if either one is, and may then be the same or not.
+type Comparison = same | different | unseen
+
+fn compare(a: io.Stat?, b: io.Stat?) -> Comparison {
+  (some(first), some(second)) = (a, b) else return :unseen
+  if first.is_same_file(second) { :same } else { :different }
 }
 
 fn input_names(session: Session) -> List<Text> {
@@ -84,10 +119,6 @@ fn folder_of(grant: Readable, name: Str) -> io.Stat? fails io.Error {
 
   found = try (grant.stat(folder_name(name)) catch io.Error { reason: :denied, .. } { none })
   if found.kind is :folder { found } else { none }
-}
-
-fn is_same(a: io.Stat?, b: io.Stat?) -> Bool {
-  (a, b) is (some(first), some(second)) and first.is_same_file(second)
 }
 
 pub fn folder_name(name: Str) -> Str {
@@ -117,7 +148,7 @@ pub spec fn is_input(session: Session, stat: io.Stat) -> Bool {
 
 // Whether the output's grant has shown this folder, and these are the session's own namesakes.
 spec fn Landing.is_from(self, session: Session, outputs: Readable) -> Bool {
-  (if @folder is some(found) { has_stat(outputs, folder_name(@name), found) })
+  (if @save_folder is some(found) { has_stat(outputs, folder_name(@name), found) })
     and every input in @namesakes {
       input_names(session).has(input.name) and is_named_like(input.name, @name)
     }

@@ -200,7 +200,7 @@ spec fn has_input_at(outputs: Readable, name: Str, session: Session) -> Bool {
 
 // Only an input with just the output's file name counts, and not one that differs by case.
 spec fn has_namesake_in_save_folder(landing: Landing, stems: Readable) -> Bool {
-  landing.folder is some(save_folder) and any input in landing.namesakes {
+  landing.save_folder is some(save_folder) and any input in landing.namesakes {
     file_name(input.name) == file_name(landing.name) and any found: io.Stat {
       has_stat(stems, folder_name(input.name), found) and found.is_same_file(save_folder)
     }
