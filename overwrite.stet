@@ -133,10 +133,13 @@ fn are_namesakes(a: Str, b: Str) -> Bool {
 
 // The claims are written in these terms.
 
-// Whether the output's grant has shown that neither the sheet nor a stem is under its name.
+// Whether the output's grant has shown that neither the sheet nor a stem is under its name. It asks
+// about the call itself, since the claims of `render` aren't proved if it goes through `has_stat`.
 pub spec fn is_no_input(session: Session, outputs: Readable, name: Str) -> Bool {
-  any found: io.Stat? {
-    has_stat(outputs, name, found) and not (found is some(existing) and is_input(session, existing))
+  any Readable.stat(asked, path) returned found {
+    identical(asked, outputs)
+      and path == name
+      and not (found is some(existing) and is_input(session, existing))
   }
 }
 
