@@ -13,7 +13,7 @@ fn open_with(sheet_text: Str) -> Session {
   Session.open(grants.fake_folder().readable, "mix.sheet")
 }
 
-fn refusal(sheet_text: Str) -> Text {
+fn message_of_open(sheet_text: Str) -> Text {
   _ = open_with(sheet_text) catch e { return "{e}" }
   "not refused"
 }
@@ -53,7 +53,7 @@ test "a refusal says what to mend" {
     ),
   )
 
-  expect refusal(sheet_text) == message
+  expect message_of_open(sheet_text) == message
 }
 
 test "a stem at another rate is refused, whether it's faster or slower, and wherever it's listed" {
