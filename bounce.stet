@@ -132,8 +132,6 @@ fn sum_block(session: Session, folder: Readable, start: Length, end: Length) -> 
 
   var bus = Bus.new(start, end)
   for index, source in session.sources {
-    invariant bus.start == start and bus.tracks == index and bus.sums.size == end - start
-
     // The bus has the exact sum of the stems before this one.
     invariant every tracks: List<Track> {
       if session.holds(folder, tracks) {
